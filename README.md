@@ -1,0 +1,3 @@
+# Mine shaft hoist
+
+A simulated pair of ore buckets on one winding drum, which callers poll and command over TCP.

@@ -1,5 +1,5 @@
 // The simulation works in whole numbers, so that a run repeats exactly. Time is in ticks of 100 ms,
-// length in micrometers, mass in kilograms and force in newtons.
+// length in micrometers, mass in kilograms, force in newtons and temperature in millionths of a °C.
 
 // To give a quantity, multiply by its unit, as in `12 * meter_per_second`.
 pub const second = 10
@@ -7,6 +7,7 @@ pub const meter = 1_000_000
 pub const millimeter = meter / 1000
 pub const meter_per_second = meter / second
 pub const meter_per_second_squared = meter_per_second / second
+pub const degree = 1_000_000
 
 // ## The units that callers see
 

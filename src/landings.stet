@@ -1,0 +1,63 @@
+// Loading at the station and tipping at the dump, which happen at the same time.
+import random
+import ./ore { Bucket, Ore }
+import ./ropes { Position }
+import ./shaft { station_depth }
+import ./units { meter, millimeter, second }
+
+// The load that a caller may ask for, in kilograms.
+pub type LoadSetting = Int where 1 <= it <= ore.bucket_capacity
+
+pub const default_load = 12_000
+
+const pour_rate = 1000 / second
+const tip_rate = 1200 / second
+
+// How far from its landing a bucket can be and still catch the ore, or hit the bin.
+const chute_reach = 750 * millimeter
+const bin_reach = 2 * meter
+
+// Fills the weighing flask, and returns what it holds. Its gate is accurate to 3%.
+pub fn weigh_load(setting: LoadSetting, edit rng: random.Rng) -> Size {
+  spread = setting * 3 / 100
+  setting - spread + rng.below(2 * spread + 1)
+}
+
+// Where to stop the drum to load a bucket. A full load stretches the rope by more than the chute's
+// reach, so the bucket stops high by half of that and sinks past the chute as it fills.
+pub fn loading_position(bucket: Bucket, weighed: Size) -> Int {
+  allowance = ropes.stretch(station_depth, min(weighed, ore.bucket_capacity)) / 2
+  ropes.position_for(bucket, station_depth - allowance)
+}
+
+// A bucket that stops within 5 cm of that position stays at the chute from empty to full.
+pub proof fn stays_at_chute(bucket: Bucket, weighed: Size, at: Position, payloads: ore.Payloads) {
+  require (at - loading_position(bucket, weighed)).abs() <= 50 * millimeter
+  require payloads.get(bucket) <= weighed
+  claim (ropes.depth(bucket, at, payloads) - station_depth).abs() <= chute_reach
+}
+
+// For one tick, pours from the flask into the lower bucket, and tips its partner.
+pub fn transfer(
+  edit stock: Ore,
+  edit flask: Size,
+  lower: Bucket,
+  position: Position,
+  edit rng: random.Rng,
+) {
+  // All that leaves the flask is counted as loaded.
+  claim stock.loaded + flask == old stock.loaded + old flask
+
+  poured = min(flask, pour_rate)
+  is_at_chute = (ropes.depth(lower, position, stock.aboard) - station_depth).abs() <= chute_reach
+  dribble = if rng.below(3) == 0 { min(poured, 1) } else { 0 }
+  stock.pour(lower, poured, missed: if is_at_chute { dribble } else { poured })
+  flask -= poured
+
+  upper = lower.partner()
+  stock.tip(
+    upper,
+    tip_rate,
+    is_at_bin: ropes.depth(upper, position, stock.aboard).abs() <= bin_reach,
+  )
+}

@@ -9,7 +9,7 @@ pub const top = -8 * meter
 pub const bottom = station_depth + 10 * meter
 
 pub const full_speed = 12 * meter_per_second
-const creep_speed = 1 * meter_per_second
+pub const creep_speed = 1 * meter_per_second
 const creep_zone = 2 * meter
 const approach_deceleration = 7 * meter_per_second_squared / 10
 

@@ -1,15 +1,27 @@
 // Reads a line as a request. README.md describes the protocol.
+import ./hoist { Command }
+import ./landings { LoadSetting }
 import ./shaft
-import ./units { Meters, millimeter }
+import ./state { Step }
+import ./units { Meters, Seconds, millimeter }
 
-pub type Query = limit(depth: Int)
+pub type Request = query(Query) | command(Command) | advance(Step)
+pub type Query = status | production | limit(depth: Int)
 
 pub type BadRequest = unknown_request | bad_argument
 
-pub fn parse(line: [u8]) -> Query {
+pub fn parse(line: [u8]) -> Request {
   text = line.utf8() else fail BadRequest.unknown_request
   match text.words().list() {
-    ["limit", depth] => :limit(parse_depth(depth) else fail BadRequest.bad_argument)
+    ["status"] => :query(:status)
+    ["production"] => :query(:production)
+    ["limit", depth] => :query(:limit(parse_depth(depth) else fail BadRequest.bad_argument))
+    ["start"] => :command(:start)
+    ["stop"] => :command(:stop)
+    ["estop"] => :command(:emergency_stop)
+    ["reset"] => :command(:reset)
+    ["load", kg] => :command(:set_load(parse_load(kg) else fail BadRequest.bad_argument))
+    ["advance", seconds] => :advance(parse_step(seconds) else fail BadRequest.bad_argument)
     else => fail BadRequest.unknown_request
   }
 }
@@ -19,3 +31,8 @@ fn parse_depth(word: Str) -> Int? {
   if depth < units.meters(shaft.top) or depth > units.meters(shaft.bottom) { return none }
   depth.units * millimeter
 }
+
+fn parse_load(word: Str) -> LoadSetting? { LoadSetting.of(try word.to_int()) }
+
+// A tenth of a second is a tick.
+fn parse_step(word: Str) -> Step? { Step.of((try Seconds.read(word)).units) }

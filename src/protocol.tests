@@ -1,6 +1,6 @@
 test "a depth has to be in the shaft" {
-  expect parse("limit -8") == :limit(shaft.top)
-  expect parse("  limit   1210.000 ") == :limit(shaft.bottom)
+  expect parse("limit -8") == :query(:limit(shaft.top))
+  expect parse("  limit   1210.000 ") == :query(:limit(shaft.bottom))
   depth = each("-8.001", "1210.001", "deep", "9000000000000000", "99999999999999999999999")
   expect parse("limit {depth}") fails :bad_argument
 }
@@ -8,4 +8,16 @@ test "a depth has to be in the shaft" {
 test "a line that isn't a request is unknown" {
   expect parse(each("", "limit", "limit 1 2", "LIMIT 1", "hello")) fails :unknown_request
   expect parse([0xff]) fails :unknown_request
+}
+
+test "a load has to fit in a bucket" {
+  expect parse("load 1") == :command(:set_load(1))
+  expect parse("load 14000") == :command(:set_load(14_000))
+  expect parse("load {each("0", "-5", "14001", "12.5")}") fails :bad_argument
+}
+
+test "time advances by whole ticks, up to an hour" {
+  expect parse("advance 0.1") == :advance(1)
+  expect parse("advance 3600") == :advance(36_000)
+  expect parse("advance {each("-1", "0.05", "3600.1", "soon")}") fails :bad_argument
 }

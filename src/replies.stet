@@ -1,16 +1,114 @@
 // What callers are told. Each reply is one line of JSON, and a field's name ends with its unit.
 import json { Json }
+import ./drum { Cause }
+import ./hoist { Hoist }
+import ./ore { Bucket }
 import ./protocol { Query }
+import ./ropes
 import ./shaft
-import ./units { Meters, MetersPerSecond, meters, meters_per_second }
+import ./state { State }
+import ./units {
+  Celsius, Meters, MetersPerSecond, Seconds, Tons, meters, meters_per_second, seconds,
+}
 
+data Status {
+  time_s: Seconds,
+  state: Text,
+  trip: Cause?,
+  brake_released: Bool,
+  a: BucketStatus,
+  b: BucketStatus,
+  speed_mps: MetersPerSecond,
+  depth_limit_mps: MetersPerSecond,
+  heat_limit_mps: MetersPerSecond,
+  motor_c: Celsius,
+  motor_force_n: Int,
+  imbalance_n: Int,
+  counter_m: Meters,
+  counter_error_m: Meters,
+  last_marker: Marker?,
+  load_setting_kg: Int,
+  weighed_kg: Int,
+}
+
+Status is Json { writes_null = true }
+
+data BucketStatus { depth_m: Meters, stretch_m: Meters, aboard_kg: Int }
+data Marker { depth_m: Meters, correction_m: Meters }
+
+data Production is Json {
+  time_s: Seconds,
+  delivered_t: Tons,
+  loaded_kg: Int,
+  aboard_kg: Int,
+  delivered_kg: Int,
+  spilled_kg: Int,
+}
+
+data Done is Json { ok: Bool, time_s: Seconds }
 data Limit is Json { depth_m: Meters, limit_mps: MetersPerSecond }
 
 pub fn error(reason: Str) -> Text { json.object().put("error", reason).finish() }
 
-pub fn answer(query: Query) -> Text {
+pub fn done(state: State) -> Text {
+  json.encode(Done { ok: true, time_s: seconds(state.hoist.now) })
+}
+
+pub fn answer(state: State, query: Query) -> Text {
   match query {
+    :status => json.encode(status(state.hoist))
+    :production => json.encode(production(state))
     :limit(depth) => json.encode(limit(depth))
+  }
+}
+
+fn status(hoist: Hoist) -> Status {
+  Status {
+    time_s: seconds(hoist.now),
+    state: hoist.activity().name,
+    trip: hoist.drum.trip_cause(),
+    brake_released: hoist.drum.brake is :released,
+    a: bucket_status(hoist, :a),
+    b: bucket_status(hoist, :b),
+    speed_mps: meters_per_second(hoist.drum.speed),
+    depth_limit_mps: meters_per_second(hoist.depth_limit()),
+    heat_limit_mps: meters_per_second(hoist.motor.speed_limit()),
+    motor_c: units.celsius(hoist.motor.temperature),
+    motor_force_n: hoist.motor.force,
+    imbalance_n: hoist.imbalance(),
+    counter_m: meters(hoist.counter.position),
+    counter_error_m: meters(hoist.counter.position - hoist.drum.position),
+    last_marker: hoist.counter.last_correction.map(last => Marker {
+      depth_m: meters(last.marker_depth),
+      correction_m: meters(last.amount),
+    }),
+    load_setting_kg: hoist.load_setting,
+    weighed_kg: hoist.weighed,
+  }
+}
+
+fn bucket_status(hoist: Hoist, bucket: Bucket) -> BucketStatus {
+  depth = hoist.depth(bucket)
+  BucketStatus {
+    depth_m: meters(depth),
+    stretch_m: meters(depth - ropes.paid_out(bucket, hoist.drum.position)),
+    aboard_kg: hoist.ore.aboard.get(bucket),
+  }
+}
+
+fn production(state: State) -> Production {
+  // The figures that the office gets always add up.
+  claim result.loaded_kg == result.aboard_kg + result.delivered_kg + result.spilled_kg
+  claim result.delivered_t.units == result.delivered_kg
+
+  stock = state.hoist.ore
+  Production {
+    time_s: seconds(state.hoist.now),
+    delivered_t: units.tons(stock.delivered),
+    loaded_kg: stock.loaded,
+    aboard_kg: stock.aboard.a + stock.aboard.b,
+    delivered_kg: stock.delivered,
+    spilled_kg: stock.spilled,
   }
 }
 

@@ -1,8 +1,10 @@
 // Handles one connection: it reads each line, parses it, and sends the reply.
 import net
+import shared_state
 import server/listener
 import ./protocol
 import ./replies
+import ./state { Shared }
 
 const max_line_size = 256
 
@@ -25,7 +27,21 @@ pub fn handle_connection(edit connection: listener.Connection) {
       continue
     }
 
-    connection.send("{replies.answer(request)}\n")
+    connection.send("{respond(request)}\n")
+  }
+}
+
+fn respond(request: protocol.Request) -> Text {
+  match request {
+    :query(query) => shared_state.read(Shared, state => replies.answer(state, query))
+    :command(command) => shared_state.change(Shared, (state, _) => {
+      state.obey(command) catch refusal { return replies.error(refusal.name) }
+      replies.done(state)
+    })
+    :advance(step) => shared_state.change(Shared, (state, _) => {
+      state.advance(step)
+      replies.done(state)
+    })
   }
 }
 

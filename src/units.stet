@@ -11,8 +11,17 @@ pub const degree = 1_000_000
 
 // ## The units that callers see
 
+pub type Seconds = Decimal(1)
+pub type Celsius = Decimal(1)
+pub type Tons = Decimal(3)
 pub type Meters = Decimal(3)
 pub type MetersPerSecond = Decimal(3)
+
+pub fn seconds(ticks: Int) -> Seconds { Seconds.units(ticks) }
+
+pub fn celsius(temperature: Int) -> Celsius { Celsius.units(temperature / (degree / 10)) }
+
+pub fn tons(kg: Int) -> Tons { Tons.units(kg) }
 
 pub fn meters(length: Int) -> Meters { Meters.units(length / millimeter) }
 
@@ -21,5 +30,6 @@ pub fn meters_per_second(speed: Int) -> MetersPerSecond {
     else panic("a speed has fewer thousandths than it has units")
 }
 
+expect seconds(90 * second) == 90
 expect meters(-1500 * millimeter) == -1.5
 expect meters_per_second(12 * meter_per_second - 1) == 12

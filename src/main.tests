@@ -37,6 +37,12 @@ test "one caller starts the hoist, and another sees the ore rise and arrive" {
     production = ask("production")
     expect production.at("delivered_kg").int() == load
     expect production.at("delivered_t").float() == F64(load) / 1000.0
+
+    page = ask("cycles")
+    cycle = page.at("cycles").item(0)
+    expect cycle.at("delivered_kg").int() == load
+    expect cycle.at("cycle_s").float() == production.at("last_cycle_s").float()
+    expect send("office", "cycles 1") == `{"total":1,"cycles":[]}`
   })
 }
 
@@ -52,6 +58,8 @@ test "an emergency stop outlasts its caller, and refuses a start until it's rese
 
     command(["reset", "start", "advance 10", "stop"])
     expect ask("status").at("state").text() == "stopping"
+    expect ask("trips").at("trips").item(0).at("cause").text() == "operator"
+    expect send("office", "trips 1") == `{"total":1,"trips":[]}`
   })
 }
 

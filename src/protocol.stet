@@ -6,7 +6,7 @@ import ./state { Step }
 import ./units { Meters, Seconds, millimeter }
 
 pub type Request = query(Query) | command(Command) | advance(Step)
-pub type Query = status | production | limit(depth: Int)
+pub type Query = status | production | limit(depth: Int) | cycles(after: Size) | trips(after: Size)
 
 pub type BadRequest = unknown_request | bad_argument
 
@@ -16,6 +16,10 @@ pub fn parse(line: [u8]) -> Request {
     ["status"] => :query(:status)
     ["production"] => :query(:production)
     ["limit", depth] => :query(:limit(parse_depth(depth) else fail BadRequest.bad_argument))
+    ["cycles"] => :query(:cycles(0))
+    ["cycles", after] => :query(:cycles(parse_number(after) else fail BadRequest.bad_argument))
+    ["trips"] => :query(:trips(0))
+    ["trips", after] => :query(:trips(parse_number(after) else fail BadRequest.bad_argument))
     ["start"] => :command(:start)
     ["stop"] => :command(:stop)
     ["estop"] => :command(:emergency_stop)
@@ -31,6 +35,8 @@ fn parse_depth(word: Str) -> Int? {
   if depth < units.meters(shaft.top) or depth > units.meters(shaft.bottom) { return none }
   depth.units * millimeter
 }
+
+fn parse_number(word: Str) -> Size? { Size.of(try word.to_int()) }
 
 fn parse_load(word: Str) -> LoadSetting? { LoadSetting.of(try word.to_int()) }
 

@@ -2,6 +2,7 @@
 import json { Json }
 import ./drum { Cause }
 import ./hoist { Hoist }
+import ./logbook { Cycle, History, Trip }
 import ./ore { Bucket }
 import ./protocol { Query }
 import ./ropes
@@ -36,13 +37,45 @@ Status is Json { writes_null = true }
 data BucketStatus { depth_m: Meters, stretch_m: Meters, aboard_kg: Int }
 data Marker { depth_m: Meters, correction_m: Meters }
 
-data Production is Json {
+data Production {
   time_s: Seconds,
   delivered_t: Tons,
   loaded_kg: Int,
   aboard_kg: Int,
   delivered_kg: Int,
   spilled_kg: Int,
+  cycles: Int,
+  last_cycle_s: Seconds?,
+  mean_cycle_s: Seconds?,
+  trips: Int,
+}
+
+Production is Json { writes_null = true }
+
+data CyclePage is Json { total: Int, cycles: List<CycleReport> }
+
+data CycleReport {
+  number: Int,
+  bucket: Text,
+  ended_s: Seconds,
+  cycle_s: Seconds,
+  wind_s: Seconds,
+  delay_s: Seconds,
+  top_speed_mps: MetersPerSecond,
+  weighed_kg: Int,
+  delivered_kg: Int,
+  spilled_kg: Int,
+}
+
+data TripPage is Json { total: Int, trips: List<TripReport> }
+
+data TripReport {
+  number: Int,
+  time_s: Seconds,
+  cause: Cause,
+  a_depth_m: Meters,
+  b_depth_m: Meters,
+  speed_mps: MetersPerSecond,
 }
 
 data Done is Json { ok: Bool, time_s: Seconds }
@@ -59,6 +92,8 @@ pub fn answer(state: State, query: Query) -> Text {
     :status => json.encode(status(state.hoist))
     :production => json.encode(production(state))
     :limit(depth) => json.encode(limit(depth))
+    :cycles(after) => json.encode(cycle_page(state.logbook.cycles, after))
+    :trips(after) => json.encode(trip_page(state.logbook.trips, after))
   }
 }
 
@@ -109,7 +144,41 @@ fn production(state: State) -> Production {
     aboard_kg: stock.aboard.a + stock.aboard.b,
     delivered_kg: stock.delivered,
     spilled_kg: stock.spilled,
+    cycles: state.logbook.cycles.total,
+    last_cycle_s: state.logbook.cycles.latest().map(cycle => seconds(cycle.working_time)),
+    mean_cycle_s: state.logbook.mean_cycle_time().map(seconds),
+    trips: state.logbook.trips.total,
   }
+}
+
+fn cycle_page(history: History<Cycle>, after: Size) -> CyclePage {
+  cycles = history.page(after).map(((number, cycle)) => CycleReport {
+    number,
+    bucket: cycle.bucket.name,
+    ended_s: seconds(cycle.ended_at),
+    cycle_s: seconds(cycle.working_time),
+    wind_s: seconds(cycle.winding_time),
+    delay_s: seconds(cycle.delay),
+    top_speed_mps: meters_per_second(cycle.top_speed),
+    weighed_kg: cycle.weighed,
+    delivered_kg: cycle.delivered,
+    spilled_kg: cycle.weighed - cycle.delivered,
+  })
+
+  CyclePage { total: history.total, cycles }
+}
+
+fn trip_page(history: History<Trip>, after: Size) -> TripPage {
+  trips = history.page(after).map(((number, trip)) => TripReport {
+    number,
+    time_s: seconds(trip.at),
+    cause: trip.cause,
+    a_depth_m: meters(trip.depth_a),
+    b_depth_m: meters(trip.depth_b),
+    speed_mps: meters_per_second(trip.speed),
+  })
+
+  TripPage { total: history.total, trips }
 }
 
 fn limit(depth: Int) -> Limit {

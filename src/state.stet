@@ -1,7 +1,8 @@
 // The one simulation that all callers share, and the clock that drives it.
-import shared_state { SharedState }
+import shared_state { SharedState, Visitor }
 import tasks
 import ./hoist { Command, Hoist }
+import ./logbook { Logbook }
 import ./units { second }
 
 pub shared port Shared = SharedState<State>
@@ -15,16 +16,39 @@ pub type Rate = Int where 0 <= it <= 10_000
 
 const tick_length: Duration = 1s / second
 
-pub type State { pub readonly hoist: Hoist }
+pub type State { pub readonly hoist: Hoist, pub readonly logbook: Logbook = Logbook() }
+
+fn State.visit_tables(edit self, edit visitor: Visitor) { @logbook.visit_tables(edit visitor) }
 
 pub fn State.new(seed: Int) -> State { State { hoist: Hoist(seed) } }
 
-pub fn new(seed: Int) -> SharedState<State> { shared_state.new(State(seed)) }
+pub fn new(seed: Int) -> SharedState<State> { shared_state.new(State(seed), State.visit_tables) }
 
-pub fn State.obey(edit self, command: Command) { @hoist.obey(command) }
+// The log of emergency stops grows by one when the brake trips, and at no other time.
+spec fn logs_each_trip(before: State, after: State) -> Bool {
+  has_tripped = before.hoist.drum.brake is not :tripped(_) and after.hoist.drum.brake is :tripped(_)
+  after.logbook.trips.total == before.logbook.trips.total + if has_tripped { 1 } else { 0 }
+}
+
+pub fn State.obey(edit self, command: Command) {
+  claim logs_each_trip(old self, self)
+
+  before = @hoist
+  @hoist.obey(command)
+  @logbook.record_trip(before, @hoist)
+}
+
+fn State.tick(edit self) {
+  claim logs_each_trip(old self, self)
+
+  before = @hoist
+  @hoist.tick()
+  @logbook.record_trip(before, @hoist)
+  @logbook.time_cycle(before, @hoist)
+}
 
 pub fn State.advance(edit self, ticks: Step) {
-  for _ in 0..ticks { @hoist.tick() }
+  for _ in 0..ticks { @tick() }
 }
 
 // Advances the simulation until the server stops. Ticks that are late are made up.

@@ -1,0 +1,100 @@
+// Watches the hoist, and records its cycles and its emergency stops.
+import shared_state { Queue, Visitor }
+import ./drum { Cause }
+import ./hoist { Hoist }
+import ./ore { Bucket }
+
+const max_kept = 100_000
+const page_size = 100
+
+// One load's journey. Its time runs from when the bucket is ready to leave the station until its
+// partner is, so cycles follow each other with no gap.
+pub data Cycle {
+  bucket: Bucket,
+  weighed: Int,
+  delivered: Int = 0,
+  ended_at: Int = 0,
+  working_time: Int = 0,
+  winding_time: Int = 0,  // the part of the working time in which the brake was off
+  delay: Int = 0,         // time spent idle or tripped
+  top_speed: Int = 0,
+}
+
+// How things stood when the brake tripped.
+pub data Trip { cause: Cause, at: Int, depth_a: Int, depth_b: Int, speed: Int }
+
+pub type Logbook {
+  pub readonly cycles: History<Cycle> = History {},
+  pub readonly trips: History<Trip> = History {},
+  total_working_time: Int = 0,
+  current: Cycle? = none,  // There's none until the first bucket has been loaded.
+}
+
+pub fn Logbook.new() -> Logbook { Logbook {} }
+
+pub fn Logbook.visit_tables(edit self, edit visitor: Visitor) {
+  @cycles.kept.visit(edit visitor)
+  @trips.kept.visit(edit visitor)
+}
+
+pub fn Logbook.mean_cycle_time(self) -> Int? {
+  if @cycles.total == 0 { none } else { @total_working_time / @cycles.total }
+}
+
+// Call this after anything that changes the hoist.
+pub fn Logbook.record_trip(edit self, before: Hoist, after: Hoist) {
+  if before.drum.trip_cause() is none and after.drum.trip_cause() is some(cause) {
+    @trips.add(Trip {
+      cause,
+      at: after.now,
+      depth_a: after.depth(:a),
+      depth_b: after.depth(:b),
+      speed: after.drum.speed,
+    })
+  }
+}
+
+// Call this after each tick.
+pub fn Logbook.time_cycle(edit self, before: Hoist, after: Hoist) {
+  if edit @current is some(cycle) { cycle.add_tick(before, after) }
+  if before.stage is :loading and after.stage is not :loading {
+    if @current is some(finished) {
+      @total_working_time += finished.working_time
+      @cycles.add(finished)
+    }
+
+    @current = Cycle { bucket: before.next_to_load, weighed: before.weighed }
+  }
+}
+
+fn Cycle.add_tick(edit self, before: Hoist, after: Hoist) {
+  if before.activity() is :idle | :tripped { @delay += 1 } else { @working_time += 1 }
+  if before.drum.brake is :released { @winding_time += 1 }
+  @delivered += after.ore.delivered - before.ore.delivered
+  @top_speed = max(@top_speed, after.drum.speed.abs())
+  @ended_at = after.now
+}
+
+// Entries are numbered from 1. The oldest are dropped, and the rest keep their numbers.
+pub type History<T: Copy + Owned> { pub readonly total: Int = 0, kept: Queue<T> = Queue() }
+
+fn History.add(edit self, take entry: T) {
+  if @kept.size() >= max_kept { _ = @kept.pop_front() }
+  @kept.push_back(entry)
+  @total += 1
+}
+
+pub fn History.latest(self) -> T? { @kept.get(@kept.size() - 1) }
+
+// The oldest entries whose numbers are above `after`, each with its number.
+pub fn History.page(self, after: Size) -> List<(Int, T)> {
+  dropped = @total - @kept.size()
+  first = max(after, dropped) + 1
+  var entries = List<(Int, T)>()
+  for number in first..first + page_size {
+    entry = @kept.get(number - dropped - 1) else break
+    entries.push((number, entry))
+  }
+
+  entries
+}

@@ -9,6 +9,7 @@ pub const tolerance = 2 * meter
 
 // Drift is in millionths of the distance traveled.
 pub const max_healthy_drift = 1000
+pub const slipping_drift = -250_000
 const drift_scale = 1_000_000
 
 pub data Correction { marker_depth: Int, amount: Int }

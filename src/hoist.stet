@@ -4,6 +4,7 @@ import random
 import ./counter { Counter }
 import ./drive
 import ./drum { Drum }
+import ./faults { Fault }
 import ./landings { LoadSetting }
 import ./motor { Motor }
 import ./ore { Bucket, Ore }
@@ -12,9 +13,17 @@ import ./shaft
 import ./units { second }
 
 const proving_ramp = 100_000 / second
+const proving_time_limit = 8 * second
 
-pub type Command = start | stop | emergency_stop | reset | set_load(LoadSetting)
-pub type Refusal = tripped | still_moving
+pub type Command =
+  | start
+  | stop
+  | emergency_stop
+  | reset
+  | set_load(LoadSetting)
+  | set_fault(fault: Fault, is_on: Bool)
+
+pub type Refusal = tripped | still_moving | motor_too_hot
 
 // How far the cycle has got. It's kept through any stop, so that `start` carries on from there.
 pub type Stage = weighing | winding | loading
@@ -28,11 +37,13 @@ pub type Hoist {
   pub readonly motor: Motor = Motor(),
   pub readonly ore: Ore = Ore(),
   pub readonly load_setting: LoadSetting = landings.default_load,
+  pub readonly faults: List<Fault> = [],
   pub readonly stage: Stage = :weighing,
   pub readonly next_to_load: Bucket = :a,
   pub readonly weighed: Size = 0,  // the weight of this cycle's load
   flask: Size = 0,                 // the part of it that hasn't been poured
   drift: Int = 0,
+  proving_time: Int = 0,
   is_started: Bool = false,
   rng: random.Rng,
 }
@@ -80,12 +91,17 @@ pub fn Hoist.obey(edit self, command: Command) fails Refusal {
     :emergency_stop => @drum.trip(:operator)
     :reset => @reset()
     :set_load(kg) => @load_setting = kg
+    :set_fault(fault, true) => _ = @faults.push_unique(fault)
+    :set_fault(fault, false) => @faults.retain(other => other != fault)
   }
 }
 
 fn Hoist.reset(edit self) {
   if @drum.brake is not :tripped(_) { return }
   if @drum.speed != 0 { fail Refusal.still_moving }
+  if @drum.brake is :tripped(:motor_overheated) and not @motor.has_cooled() {
+    fail Refusal.motor_too_hot
+  }
 
   @drum.reset()
   @is_started = false
@@ -106,11 +122,12 @@ pub fn Hoist.tick(edit self) {
   claim if old @drum.brake is :tripped(_) { @drum.brake == old @drum.brake }
 
   @now += 1
+  @proving_time = if @activity() is :proving { @proving_time + 1 } else { 0 }
   @run_motor()
   match @activity() {
     :idle => {}
     :weighing => @weigh()
-    :proving => @drum.release(@motor.force, @ore.aboard)
+    :proving => @prove_torque()
     :winding | :stopping | :tripped => @wind()
     :loading => @load_and_tip()
   }
@@ -119,6 +136,9 @@ pub fn Hoist.tick(edit self) {
 }
 
 fn Hoist.run_motor(edit self) {
+  strength = if @faults.has(:weak_motor) { motor.weakened_force } else { motor.peak_force }
+  if @drum.brake is :released and strength <= @imbalance().abs() { @drum.trip(:torque_lost) }
+
   demand = match @activity() {
     :idle | :weighing | :loading | :tripped => 0
     :proving => @proving_demand()
@@ -128,7 +148,7 @@ fn Hoist.run_motor(edit self) {
     :stopping => @drive_demand(0)
   }
 
-  @motor.run(demand.clamp(-motor.peak_force, motor.peak_force), @drum.speed, has_fan: true)
+  @motor.run(demand.clamp(-strength, strength), @drum.speed, has_fan: not @faults.has(:failed_fan))
 }
 
 // The force builds up against the brake.
@@ -138,22 +158,35 @@ fn Hoist.proving_demand(self) -> Int {
 }
 
 fn Hoist.drive_demand(self, speed: Int) -> Int {
-  drive.force_demand(speed, @drum.speed, @drum.position, @ore.aboard)
+  if @faults.has(:runaway_drive) and @drum.speed != 0 {
+    return @drum.speed.sign() * motor.peak_force
+  }
+
+  is_slowing = (speed - @drum.speed) * @drum.speed < 0
+  obeyed = if @faults.has(:stuck_drive) and is_slowing { @drum.speed } else { speed }
+  drive.force_demand(obeyed, @drum.speed, @drum.position, @ore.aboard)
 }
 
 fn Hoist.target(self) -> Int { landings.loading_position(@next_to_load, @weighed) }
 
 fn Hoist.weigh(edit self) {
   @weighed = landings.weigh_load(@load_setting, edit @rng)
+  if @faults.has(:sticky_gate) { @weighed += @weighed / 4 }
   @flask = @weighed
   @drift = @rng.between(-counter.max_healthy_drift, counter.max_healthy_drift)
   @stage = :winding
 }
 
+fn Hoist.prove_torque(edit self) {
+  @drum.release(@motor.force, @ore.aboard)
+  if @drum.brake is :set and @proving_time >= proving_time_limit { @drum.trip(:torque_not_proved) }
+}
+
 fn Hoist.wind(edit self) {
   depth_before = @depth(:a)
   @drum.turn(@motor.force, @ore.aboard)
-  @counter.count(@drum.speed, @drift)
+  drift = if @faults.has(:slipping_counter) { counter.slipping_drift } else { @drift }
+  @counter.count(@drum.speed, drift)
   if counter.marker_between(depth_before, @depth(:a)) is some(marker) {
     if not @counter.correct(marker, @drum.position) { @drum.trip(:marker_mismatch) }
   }

@@ -119,3 +119,102 @@ test "no ordinary orders make a healthy hoist speed or trip" (seed: Int, orders:
     }
   }
 }
+
+// ## Faults
+
+test "each failure trips for its own cause, and the load arrives once it's repaired" {
+  (fault, depth, cause) = each(
+    (Fault.stuck_drive, 600, drum.Cause.too_fast_to_stop),
+    (Fault.runaway_drive, 30, drum.Cause.too_fast_to_stop),
+    (Fault.runaway_drive, 600, drum.Cause.overspeed),
+    (Fault.stuck_drive, 3, drum.Cause.overwind),
+    (Fault.slipping_counter, 500, drum.Cause.marker_mismatch),
+    (Fault.weak_motor, 1200, drum.Cause.torque_not_proved),
+    (Fault.weak_motor, 900, drum.Cause.torque_lost),
+  )
+  var hoist = lifted_to(depth * meter)
+  hoist.obey(:set_fault(fault, true))
+  hoist.run_for(2 * minute)
+  hoist.obey(:set_fault(fault, false))
+  hoist.run_for(minute)
+  expect hoist.drum.trip_cause() == cause
+
+  hoist.obey(:reset)
+  hoist.obey(:start)
+  hoist.run_until(now => now.ore.delivered > 11_500)
+  expect hoist.ore.spilled < 150
+}
+
+test "without its fan, the motor slows the hoist, trips, and has to cool before a reset" {
+  var hoist = lifted_to(600 * meter)
+  hoist.obey(:set_fault(:failed_fan, true))
+  hoist.run_until(now => not now.is_within_limits())
+  expect hoist.drum.trip_cause() == :motor_overheated
+  expect hoist.motor.speed_limit() == 4 * meter_per_second
+
+  hoist.run_for(minute)
+  expect hoist.obey(:reset) fails :motor_too_hot
+  hoist.run_until(now => now.motor.temperature <= 130 * degree)
+  hoist.obey(:reset)
+  expect hoist.activity() == :idle
+}
+
+test "a sticky gate overfills the bucket, and the excess is spilled" {
+  var hoist = Hoist(1)
+  for command in [Command.set_fault(:sticky_gate, true), :start] { hoist.obey(command) }
+  hoist.run_until(now => now.next_to_load is :b)
+  expect hoist.weighed > 14_500
+  expect (hoist.ore.aboard.a, hoist.ore.spilled) == (14_000, hoist.weighed - 14_000)
+}
+
+test "a counter that slips after the last marker stops the bucket low, and ore misses it" {
+  var hoist = lifted_to(3 * meter)
+  hoist.obey(:set_fault(:slipping_counter, true))
+  hoist.run_until(now => now.next_to_load is :a)
+  expect hoist.ore.spilled > 5000
+}
+
+test "whatever callers do, the hoist can be repaired and put back to work" (
+  seed: Int,
+  steps: [(Command, Pause, Bool)],
+) {
+  var hoist = Hoist(seed)
+  for (command, pause, restarts) in steps {
+    // A refusal is a fair answer to a command at a random time.
+    if restarts {
+      for restart in [Command.reset, :start] {
+        hoist.obey(restart) catch _ {}
+      }
+    }
+
+    hoist.obey(command) catch _ {}
+    hoist.run_for(pause)
+  }
+
+  hoist.repair_and_deliver()
+}
+
+test "restarting again and again with a fault doesn't wedge a bucket at the top" {
+  var hoist = lifted_to(each(2, 9, 20, 200) * meter)
+  hoist.obey(:set_fault(each(:stuck_drive, :runaway_drive), true))
+  hoist.obey(:set_fault(:slipping_counter, each(false, true)))
+  for _ in 0..100 {
+    hoist.run_for(10 * second)
+    for restart in [Command.reset, :start] {
+      hoist.obey(restart) catch _ {}
+    }
+  }
+
+  hoist.repair_and_deliver()
+}
+
+fn Hoist.repair_and_deliver(edit self) {
+  @obey(:emergency_stop)
+  for fault in Fault.all { @obey(:set_fault(fault, false)) }
+  @run_until(now => now.drum.speed == 0 and now.motor.has_cooled())
+  for command in [Command.reset, :set_load(12_000), :start] { @obey(command) }
+  delivered = @ore.delivered
+  @run_for(20 * minute)
+  expect @drum.trip_cause() is none
+  expect @ore.delivered > delivered + 11_000
+}

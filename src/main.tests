@@ -63,6 +63,18 @@ test "an emergency stop outlasts its caller, and refuses a start until it's rese
   })
 }
 
+test "a caller can cause a failure, and the office is told why the hoist stopped" {
+  with_server(() => {
+    command(["start", "advance 60", "fault stuck_drive on", "fault stuck_drive on", "advance 120"])
+    expect send("office", "status").contains(`"faults":["stuck_drive"]`)
+    expect ask("trips").at("trips").item(0).at("cause").text() == "too_fast_to_stop"
+
+    command(["fault stuck_drive off", "reset", "start", "advance 60"])
+    expect ask("production").at("cycles").int() == 1
+    expect ask("production").at("trips").int() == 1
+  })
+}
+
 test "when a start and an emergency stop arrive together, the brake stays on" {
   with_server(() => {
     _ = simulate(only: [], () => tasks.map(["start", "estop"], request => send(request, request)))

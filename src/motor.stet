@@ -3,6 +3,7 @@ import ./shaft { full_speed }
 import ./units { degree, meter_per_second, second }
 
 pub const peak_force = 340_000
+pub const weakened_force = 60_000
 
 // Torque is given as the force that it makes at the rope.
 pub type Force = Int where -peak_force <= it <= peak_force

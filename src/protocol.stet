@@ -1,4 +1,5 @@
 // Reads a line as a request. README.md describes the protocol.
+import ./faults { Fault }
 import ./hoist { Command }
 import ./landings { LoadSetting }
 import ./shaft
@@ -25,6 +26,7 @@ pub fn parse(line: [u8]) -> Request {
     ["estop"] => :command(:emergency_stop)
     ["reset"] => :command(:reset)
     ["load", kg] => :command(:set_load(parse_load(kg) else fail BadRequest.bad_argument))
+    ["fault", name, switch] => :command(parse_fault(name, switch) else fail BadRequest.bad_argument)
     ["advance", seconds] => :advance(parse_step(seconds) else fail BadRequest.bad_argument)
     else => fail BadRequest.unknown_request
   }
@@ -39,6 +41,11 @@ fn parse_depth(word: Str) -> Int? {
 fn parse_number(word: Str) -> Size? { Size.of(try word.to_int()) }
 
 fn parse_load(word: Str) -> LoadSetting? { LoadSetting.of(try word.to_int()) }
+
+fn parse_fault(name: Str, switch: Str) -> Command? {
+  if switch is not "on" | "off" { return none }
+  :set_fault(try Fault.from_name(name), switch == "on")
+}
 
 // A tenth of a second is a tick.
 fn parse_step(word: Str) -> Step? { Step.of((try Seconds.read(word)).units) }

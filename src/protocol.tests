@@ -21,3 +21,8 @@ test "time advances by whole ticks, up to an hour" {
   expect parse("advance 3600") == :advance(36_000)
   expect parse("advance {each("-1", "0.05", "3600.1", "soon")}") fails :bad_argument
 }
+
+test "a fault has to be a known one, and on or off" {
+  expect parse("fault failed_fan off") == :command(:set_fault(:failed_fan, false))
+  expect parse(each("fault gremlins on", "fault failed_fan maybe")) fails :bad_argument
+}

@@ -30,6 +30,7 @@ data Status {
   last_marker: Marker?,
   load_setting_kg: Int,
   weighed_kg: Int,
+  faults: List<Text>,
 }
 
 Status is Json { writes_null = true }
@@ -119,6 +120,7 @@ fn status(hoist: Hoist) -> Status {
     }),
     load_setting_kg: hoist.load_setting,
     weighed_kg: hoist.weighed,
+    faults: hoist.faults.map(fault => fault.name),
   }
 }
 

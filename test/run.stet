@@ -9,23 +9,43 @@ import unix
 fn main() {
   program = Env.get("PROGRAM") else panic("PROGRAM isn't set")
   port = settings.port("PORT") else panic("PORT isn't set")
-  command = exec.any_program(program, ["--listen", "127.0.0.1:{port}"])
+  command = exec.any_program(program, ["--listen", "127.0.0.1:{port}", "--rate", "0"])
   :started(server) = exec.start(command, exec.Start { output: :pipe, error: :inherit })
     else panic("the server didn't start")
   if Exec.stream(server, :output)?.next() is none { panic("the server didn't start") }
 
   var callers = List<net.Conn>()
   for _ in 0..100 { callers.push(net.connect("127.0.0.1", port)) }
-  for caller in callers { caller.add("limit 600\n".bytes) }
-  for caller in callers {
-    if json.parse(read_reply(caller)).at("limit_mps").float() != 12.0 { panic("wrong limit") }
+  _ = ask(callers[0], "start")
+
+  // Together they run the hoist for 5,000 hours, which is more cycles than the logbook keeps.
+  for _ in 0..50 {
+    for caller in callers { caller.add("advance 3600\n".bytes) }
+    for caller in callers { _ = read_reply(caller) }
+    check_production(ask(callers[0], "production"))
   }
+
+  if ask(callers[0], "status").at("time_s").float() != 5000.0 * 3600.0 { panic("time was lost") }
+  page = ask(callers[0], "cycles")
+  oldest = page.at("cycles").item(0).at("number").int()
+  if oldest != page.at("total").int() - 99_999 { panic("the wrong cycles were kept") }
 
   // On Windows, :term is a kill.
   stopped = exec.stop(server, :term, 10s)
   if stopped is not :exited(0) and Process.system() is not :windows {
     panic("the server didn't stop cleanly")
   }
+}
+
+fn check_production(report: json.Tree) {
+  counted = ["aboard_kg", "delivered_kg", "spilled_kg"].map(name => report.at(name).int()).sum()
+  if counted != report.at("loaded_kg").int() { panic("ore was lost") }
+  if report.at("trips").int() != 0 { panic("a healthy hoist tripped") }
+}
+
+fn ask(caller: net.Conn, request: Str) -> json.Tree {
+  caller.add("{request}\n".bytes)
+  json.parse(read_reply(caller)).root().tree()
 }
 
 fn read_reply(caller: net.Conn) -> List<u8> {

@@ -119,7 +119,12 @@ pub fn Hoist.tick(edit self) {
   }
 
   claim if old @drum.brake is :set { @drum.position == old @drum.position }
-  claim if old @drum.brake is :tripped(_) { @drum.brake == old @drum.brake }
+
+  // An emergency stop stays latched, and brings the buckets to rest.
+  claim if old @drum.brake is :tripped(_) {
+    @drum.brake == old @drum.brake
+      and (@drum.speed == 0 or @drum.speed.abs() < (old @drum.speed).abs())
+  }
 
   @now += 1
   @proving_time = if @activity() is :proving { @proving_time + 1 } else { 0 }

@@ -105,6 +105,7 @@ fn Hoist.reset(edit self) {
 
   @drum.reset()
   @is_started = false
+  @proving_time = 0
 
   // A wrong count may be what caused the stop, so it's set again from the governor's dial.
   @counter = Counter(@drum.position)

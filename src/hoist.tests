@@ -145,6 +145,15 @@ test "each failure trips for its own cause, and the load arrives once it's repai
   expect hoist.ore.spilled < 150
 }
 
+test "a repaired motor gets its full time to prove itself, even if it's restarted at once" {
+  var hoist = lifted_to(1200 * meter)
+  hoist.obey(:set_fault(:weak_motor, true))
+  hoist.run_until(now => now.activity() is :tripped)
+  for command in [Command.set_fault(:weak_motor, false), :reset, :start] { hoist.obey(command) }
+  hoist.run_for(minute)
+  expect hoist.activity() == :winding
+}
+
 test "without its fan, the motor slows the hoist, trips, and has to cool before a reset" {
   var hoist = lifted_to(600 * meter)
   hoist.obey(:set_fault(:failed_fan, true))

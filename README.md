@@ -1,3 +1,87 @@
 # Mine shaft hoist
 
-A simulated pair of ore buckets on one winding drum, which callers poll and command over TCP.
+A simulated hoist for a copper mine, which callers poll and command over TCP. Two buckets hang from one drum in a shaft 1,200 m deep, so one rises with its ore as the other descends. The hoist weighs each load, allows for rope stretch at the loading station, corrects its drifting position counter at shaft markers, and slows as its motor warms.
+
+## Running it
+
+    stet build
+    tmp/main --listen 127.0.0.1:7400 --rate 0
+
+`--rate` is the number of simulated seconds for each real one, up to 10,000. It's 1 by default, and at 0 time only moves on `advance`. `--seed` chooses the loads, the spillage and the drift. At rate 0, the same seed and requests always give the same replies. Nothing is saved, and there's no sign-in.
+
+Then, in bash:
+
+    exec 3<>/dev/tcp/127.0.0.1/7400
+    ask() { echo "$*" >&3; read -r reply <&3; echo "$reply"; }
+
+    ask start
+    # {"ok":true,"time_s":0.0}
+    ask advance 200
+    # {"ok":true,"time_s":200.0}
+    ask production
+    # {"time_s":200.0,"delivered_t":12.111,"loaded_kg":24058,"aboard_kg":11870,"delivered_kg":12111,"spilled_kg":77,"cycles":1,"last_cycle_s":137.6,"mean_cycle_s":137.6,"trips":0}
+    ask fault stuck_drive on
+    # {"ok":true,"time_s":200.0}
+    ask advance 100
+    # {"ok":true,"time_s":300.0}
+    ask trips
+    # {"total":1,"trips":[{"number":1,"time_s":264.9,"cause":"too_fast_to_stop","a_depth_m":1174.949,"b_depth_m":25.117,"speed_mps":11.990}]}
+    ask start
+    # {"error":"tripped"}
+
+## The protocol
+
+A request is a line of up to 256 bytes, and its reply is a line of JSON. All callers share one hoist.
+
+| Query | Reports |
+|-|-|
+| `status` | The buckets, the brake, the speed and its limits, the motor, the counter and any faults |
+| `production` | Tons delivered, where every kilogram is, and the last and mean cycle times |
+| `cycles [N]` | Up to 100 cycles, after number N if it's given, each with its times and its load |
+| `trips [N]` | Likewise for emergency stops, each with its cause, depths and speed |
+| `limit DEPTH` | The speed limit at a depth, from -8 to 1210 m |
+
+| Command | Does |
+|-|-|
+| `start` | Hoists load after load, carrying on from wherever it stopped. Refused with `tripped` |
+| `stop` | Slows gently and sets the brake, or pauses loading |
+| `estop` | Trips an emergency stop |
+| `reset` | Clears an emergency stop, and leaves the hoist idle. Refused with `still_moving` or `motor_too_hot` |
+| `load KG` | Sets the weight of the loads that haven't been weighed yet, from 1 to 14000. It starts at 12000 |
+| `fault NAME on`, `fault NAME off` | Causes a failure, or repairs it |
+| `advance SECONDS` | Moves time on at once, by up to 3600 s, in steps of 0.1 |
+
+A refusal is `{"error":"…"}`, and changes nothing. An argument that isn't allowed gets `bad_argument`. After `unknown_request`, `line_too_long` or `server_full`, the server closes the connection.
+
+A field's name ends with its unit. Times are simulated seconds since the server started, and depths are below the dump. A positive speed or force lowers bucket A. In `status`:
+- `state` is `idle`, `weighing`, `proving` (the motor is pulling against the brake), `winding`, `loading`, `stopping` or `tripped`.
+- `counter_m` is where the counter thinks that bucket A would hang if it were empty, and `counter_error_m` is how wrong that is.
+- `weighed_kg` is the load that's waiting at the station or being poured.
+
+| Cause of a stop | Meaning | To see it |
+|-|-|-|
+| `too_fast_to_stop` | A bucket is too fast for the shaft that remains | `fault stuck_drive on` |
+| `overspeed` | The speed is over 13.2 m/s | `fault runaway_drive on`, in mid-shaft |
+| `overwind` | A bucket has gone 2 m past the dump | `fault stuck_drive on`, while creeping |
+| `torque_not_proved` | The motor couldn't hold the imbalance within 8 s | `fault weak_motor on`, at a landing |
+| `torque_lost` | The motor can no longer hold the imbalance | `fault weak_motor on`, early in a wind |
+| `marker_mismatch` | The counter was over 2 m out at a marker | `fault slipping_counter on` |
+| `motor_overheated` | The motor reached 155 °C | `fault failed_fan on` |
+| `operator` | A caller asked | `estop` |
+
+One more fault, `sticky_gate`, overfills the buckets so that ore is spilled.
+
+## What's proved
+
+These hold for any commands and faults.
+- The brake releases only while the motor is pulling against the imbalance, and harder than it.
+- The brake is never off while a bucket is too fast to stop in the remaining shaft, and no bucket ever goes past the top or the bottom of the shaft.
+- An emergency stop slows the hoist at every tick until it's at rest. It keeps its cause until a `reset` at a standstill, which doesn't restart the hoist.
+- The kilograms loaded always equal those aboard, delivered and spilled, in the simulation and in the figures that `production` works out.
+- The count of emergency stops rises by one when the brake trips, and at no other time.
+
+The rest is only tested. That includes the formulas for imbalance, stretch and heat, that a healthy hoist delivers its ore within its speed limits and never trips, that each failure gives the right cause and can be recovered from, the contents of the lists of cycles and stops, and reading requests and writing replies.
+
+## The code
+
+Start at src/hoist.stet, which runs the cycle. The safety rules are in src/drum.stet, and the count of ore is in src/ore.stet. src/talk.stet handles a connection, and src/state.stet runs the clock.

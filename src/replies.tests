@@ -1,0 +1,204 @@
+import ./hoist { Command }
+import ./units { second }
+
+// ## Every field, as it's written
+
+fn state_after(requests: [Str]) -> State {
+  var simulation = State(1)
+  for request in requests {
+    match protocol.parse(request) {
+      :command(command) => simulation.obey(command)
+      :advance(step) => simulation.advance(step)
+      :query(_) => panic("a query changes nothing")
+    }
+  }
+
+  simulation
+}
+
+// Each of the first two cycles is held up by an emergency stop, the first of them for 30 s.
+fn after_two_stops() -> State {
+  state_after([
+    "start",
+    "advance 60",
+    "estop",
+    "advance 30",
+    "reset",
+    "start",
+    "advance 140",
+    "fault stuck_drive on",
+    "advance 100",
+    "fault stuck_drive off",
+    "reset",
+    "start",
+    "advance 60",
+  ])
+}
+
+test "a new hoist reports null or nothing for what hasn't happened yet" {
+  expect answer(State(1), :status)
+    == `{"time_s":0.0,"state":"idle","trip":null,`
+      + `"brake_released":false,"a":{"depth_m":1200.000,"stretch_m":0.000,"aboard_kg":0},`
+      + `"b":{"depth_m":0.000,"stretch_m":0.000,"aboard_kg":0},"speed_mps":0.000,`
+      + `"depth_limit_mps":1.000,"heat_limit_mps":12.000,"motor_c":30.0,"motor_force_n":0,`
+      + `"imbalance_n":94176,"counter_m":1200.000,"counter_error_m":0.000,"last_marker":null,`
+      + `"load_setting_kg":12000,"weighed_kg":0,"faults":[]}`
+  expect answer(State(1), :production)
+    == `{"time_s":0.0,"delivered_t":0.000,"loaded_kg":0,`
+      + `"aboard_kg":0,"delivered_kg":0,"spilled_kg":0,"cycles":0,"last_cycle_s":null,`
+      + `"mean_cycle_s":null,"trips":0}`
+  expect answer(State(1), :cycles(0)) == `{"total":0,"cycles":[]}`
+  expect answer(State(1), :trips(0)) == `{"total":0,"trips":[]}`
+}
+
+// By hand, A would hang empty at 1,200 - 367.975 = 832.025 m. Its stretch is 12,111 kg * 9.81 *
+// 882 m / 130 MN = 0.806 m, and the imbalance is (12,111 kg + 464 m * 8 kg/m) * 9.81 = 155,223 N.
+test "the status in mid-shaft" {
+  expect answer(state_after(["start", "advance 60"]), :status)
+    == `{"time_s":60.0,"state":"winding","trip":null,"brake_released":true,`
+      + `"a":{"depth_m":832.830,"stretch_m":0.806,"aboard_kg":12111},`
+      + `"b":{"depth_m":367.975,"stretch_m":0.000,"aboard_kg":0},"speed_mps":-11.990,`
+      + `"depth_limit_mps":12.000,"heat_limit_mps":12.000,"motor_c":36.1,"motor_force_n":-155418,`
+      + `"imbalance_n":155223,"counter_m":832.036,"counter_error_m":0.012,`
+      + `"last_marker":{"depth_m":850.000,"correction_m":-0.179},`
+      + `"load_setting_kg":12000,"weighed_kg":11912,"faults":[]}`
+}
+
+// The brake tripped at 264.9 s, and has taken 3 m/s from the speed since. The depth limit is
+// sqrt(1 + 1.4 * (14.711 - 2)) m/s, since A is 14.711 m from the station.
+test "the status during an emergency stop" {
+  requests = ["start", "advance 200", "fault stuck_drive on", "load 9000", "advance 65.9"]
+  expect answer(state_after(requests), :status)
+    == `{"time_s":265.9,"state":"tripped","trip":"too_fast_to_stop","brake_released":false,`
+      + `"a":{"depth_m":1185.289,"stretch_m":0.000,"aboard_kg":0},`
+      + `"b":{"depth_m":14.768,"stretch_m":0.057,"aboard_kg":11870},"speed_mps":8.990,`
+      + `"depth_limit_mps":4.335,"heat_limit_mps":12.000,"motor_c":49.6,"motor_force_n":0,`
+      + `"imbalance_n":-24583,"counter_m":1185.372,"counter_error_m":0.082,`
+      + `"last_marker":{"depth_m":1100.000,"correction_m":-0.245},`
+      + `"load_setting_kg":9000,"weighed_kg":11994,"faults":["stuck_drive"]}`
+}
+
+// The second cycle's times fill the gap since the first: 127.1 + 27.8 = 345.2 - 190.3.
+test "the reports after two emergency stops" {
+  simulation = after_two_stops()
+  expect answer(simulation, :production)
+    == `{"time_s":390.0,"delivered_t":23.981,`
+      + `"loaded_kg":36052,"aboard_kg":11946,"delivered_kg":23981,"spilled_kg":125,"cycles":2,`
+      + `"last_cycle_s":127.1,"mean_cycle_s":136.0,"trips":2}`
+  expect answer(simulation, :cycles(0))
+    == `{"total":2,"cycles":[`
+      + `{"number":1,"bucket":"a","ended_s":190.3,"cycle_s":144.9,"wind_s":128.5,"delay_s":30.0,`
+      + `"top_speed_mps":11.990,"weighed_kg":12146,"delivered_kg":12111,"spilled_kg":35},`
+      + `{"number":2,"bucket":"b","ended_s":345.2,"cycle_s":127.1,"wind_s":112.1,"delay_s":27.8,`
+      + `"top_speed_mps":11.990,"weighed_kg":11912,"delivered_kg":11870,"spilled_kg":42}]}`
+  expect answer(simulation, :trips(0))
+    == `{"total":2,"trips":[`
+      + `{"number":1,"time_s":60.0,"cause":"operator",`
+      + `"a_depth_m":832.830,"b_depth_m":367.975,"speed_mps":-11.990},`
+      + `{"number":2,"time_s":302.2,"cause":"too_fast_to_stop",`
+      + `"a_depth_m":1174.946,"b_depth_m":25.120,"speed_mps":11.990}]}`
+}
+
+// ## The lists, against a plain model
+
+// Polls `status` after every command and every tick, and keeps its own lists from that alone.
+type Office {
+  last: Status,
+  current: CycleReport? = none,
+  cycles: List<CycleReport> = [],
+  trips: List<TripReport> = [],
+}
+
+fn Office.poll(edit self, now: Status) {
+  if @last.trip is none and now.trip is some(cause) {
+    @trips.push(TripReport {
+      number: @trips.size + 1,
+      time_s: now.time_s,
+      cause,
+      a_depth_m: now.a.depth_m,
+      b_depth_m: now.b.depth_m,
+      speed_mps: now.speed_mps,
+    })
+  }
+
+  if edit @current is some(cycle) { cycle.follow(@last, now) }
+  if @last.state == "loading" and now.state == "weighing" {
+    if @current is some(finished) { @cycles.push(finished) }
+    @current = cycle_leaving(now, number: @cycles.size + 1)
+  }
+
+  @last = now
+}
+
+// The whole load counts as spilled until it's seen to arrive.
+fn cycle_leaving(now: Status, number: Int) -> CycleReport {
+  CycleReport {
+    number,
+    bucket: if now.a.depth_m > now.b.depth_m { "a" } else { "b" },
+    ended_s: now.time_s,
+    cycle_s: 0,
+    wind_s: 0,
+    delay_s: 0,
+    top_speed_mps: 0,
+    weighed_kg: now.weighed_kg,
+    delivered_kg: 0,
+    spilled_kg: now.weighed_kg,
+  }
+}
+
+fn CycleReport.follow(edit self, last: Status, now: Status) {
+  elapsed = now.time_s - last.time_s
+  if last.state is "idle" | "tripped" { @delay_s += elapsed } else { @cycle_s += elapsed }
+  if last.brake_released { @wind_s += elapsed }
+  @ended_s = now.time_s
+  @top_speed_mps = max(@top_speed_mps, now.speed_mps.abs())
+
+  (before, after) = if @bucket == "a" { (last.a, now.a) } else { (last.b, now.b) }
+  if before.depth_m.abs() <= 2 {
+    @delivered_kg += before.aboard_kg - after.aboard_kg
+    @spilled_kg -= before.aboard_kg - after.aboard_kg
+  }
+}
+
+fn Office.send(edit self, edit simulation: State, command: Command) {
+  // A refusal is a fair answer to a command at a random time.
+  simulation.obey(command) catch _ {}
+  @poll(status(simulation.hoist))
+}
+
+fn Office.watch(edit self, edit simulation: State, ticks: Int) {
+  for _ in 0..ticks {
+    simulation.advance(1)
+    @poll(status(simulation.hoist))
+  }
+}
+
+type Pause = Int where 0 <= it <= 60 * second
+type Interruptions = List<(Command, Pause)> where it.size <= 8
+
+test "the cycles and the stops are those that a caller sees by polling" (
+  seed: Int,
+  interruptions: Interruptions,
+) {
+  var simulation = State(seed)
+  var office = Office { last: status(simulation.hoist) }
+  for (command, pause) in interruptions {
+    office.send(edit simulation, command)
+    office.watch(edit simulation, pause)
+
+    // Without a restart, few runs would finish a cycle.
+    for restart in [Command.reset, :start] { office.send(edit simulation, restart) }
+    office.watch(edit simulation, 70 * second)
+  }
+
+  expect cycle_page(simulation.logbook.cycles, 0).cycles == office.cycles
+  expect trip_page(simulation.logbook.trips, 0).trips == office.trips
+
+  report = production(simulation)
+  times = office.cycles.map(cycle => cycle.cycle_s)
+  expect (report.cycles, report.trips) == (office.cycles.size, office.trips.size)
+  expect report.last_cycle_s == times.last()
+  if not times.is_empty() {
+    expect report.mean_cycle_s == times.sum().div(times.size, :down)
+  }
+}

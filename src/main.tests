@@ -5,12 +5,12 @@ import server/scenarios { checkpoint, close, move_clock, send_sigterm, wait, wri
 
 with scenarios
 
-fn with_server_at_rate(rate: Int, scenario: fn()) {
-  scenarios.run(main, settings: ["--listen", "127.0.0.1:8090", "--rate", "{rate}"], scenario)
+fn with_options(options: List<Text>, scenario: fn()) {
+  scenarios.run(main, settings: options + ["--listen", "127.0.0.1:8090"], scenario)
 }
 
 // The hoist's time only moves on `advance`.
-fn with_server(scenario: fn()) { with_server_at_rate(0, scenario) }
+fn with_server(scenario: fn()) { with_options(["--rate", "0"], scenario) }
 
 // Sends a request on the named connection, which stays open, and returns the reply.
 fn send(connection: Str, request: Str) -> Text {
@@ -22,6 +22,53 @@ fn command(requests: [Str]) {
 }
 
 fn ask(query: Str) -> json.Tree { json.parse(send("office", query)).root().tree() }
+
+test "the example in README.md gives the replies that it shows" {
+  with_server(() => {
+    expect send("office", "start") == `{"ok":true,"time_s":0.0}`
+    expect send("office", "advance 200") == `{"ok":true,"time_s":200.0}`
+    expect send("office", "production")
+      == `{"time_s":200.0,"delivered_t":12.111,"loaded_kg":24058,"aboard_kg":11870,`
+        + `"delivered_kg":12111,"spilled_kg":77,"cycles":1,"last_cycle_s":137.6,`
+        + `"mean_cycle_s":137.6,"trips":0}`
+    expect send("office", "fault stuck_drive on") == `{"ok":true,"time_s":200.0}`
+    expect send("office", "advance 100") == `{"ok":true,"time_s":300.0}`
+    expect send("office", "trips")
+      == `{"total":1,"trips":[{"number":1,"time_s":264.9,"cause":"too_fast_to_stop",`
+        + `"a_depth_m":1174.949,"b_depth_m":25.117,"speed_mps":11.990}]}`
+    expect send("office", "start") == `{"error":"tripped"}`
+  })
+}
+
+// Starts the server afresh, and returns what it reports after ten minutes' work.
+fn run_with_seed(seed: Int) -> Text {
+  scenarios.start(["--listen", "127.0.0.1:8090", "--rate", "0", "--seed={seed}"])
+  answers = ["start", "advance 600", "cycles", "status"].map(request => send("office", request))
+  close("office")
+  answers.join("\n")
+}
+
+test "each seed gives a run of its own, and gives it again after a restart" {
+  seeds = [0, 1, 2, 3, -1, 257, (1 << 32) + 1, Int.min_value(), Int.max_value()]
+  with_server(() => {
+    runs = seeds.map(seed => run_with_seed(seed))
+    expect Set.of(runs).size == seeds.size
+    expect seeds.map(seed => run_with_seed(seed)) == runs
+  })
+}
+
+test "a bad option ends the program with code 2" {
+  option = each("--rate=-1", "--rate=10001", "--rate=0.5", "--seed=lucky", "--speed=3")
+  with_server(() => {
+    expect scenarios.run_command("--listen 127.0.0.1:8091 {option}").exit_code == 2
+  })
+}
+
+test "a port that's in use ends the program with code 1" {
+  with_server(() => {
+    expect scenarios.run_command("--listen 127.0.0.1:8090").exit_code == 1
+  })
+}
 
 test "one caller starts the hoist, and another sees the ore rise and arrive" {
   with_server(() => {
@@ -92,12 +139,19 @@ test "callers that advance time together each get their own step" {
 }
 
 test "time passes by itself at the chosen rate, even if the date is changed" {
-  rate = each(0, 1, 60)
-  with_server_at_rate(rate, () => {
+  rate = each(0, 1, 60, 10_000)
+  with_options(["--rate", "{rate}"], () => {
     move_clock(-1h)
     wait(10s)
     time = ask("status").at("time_s").float()
     expect F64(rate) * 9.8 <= time <= F64(rate) * 10.2
+  })
+}
+
+test "time passes as it really does, unless a rate is chosen" {
+  with_options([], () => {
+    wait(10s)
+    expect 9.8 <= ask("status").at("time_s").float() <= 10.2
   })
 }
 
@@ -120,6 +174,36 @@ test "a line may have 256 bytes, and no more" {
   with_server(() => {
     expect send("office", "limit 0".pad_end(256)) == `{"depth_m":0.000,"limit_mps":1.000}`
     expect send("office", "limit 0".pad_end(257)) == `{"error":"line_too_long"}`
+  })
+}
+
+test "a caller may be silent for 10 minutes, and no longer" {
+  with_server(() => {
+    command(["start"])
+    wait(10m - 10s, jumps: 10)
+    expect not write_bytes("driver", "", 1s).is_closed()
+    wait(20s)
+    expect write_bytes("driver", "", 1s).is_closed()
+  })
+}
+
+test "a line that takes over 30 s to arrive closes the connection, and isn't run" {
+  (delay, is_late) = each((27s, false), (32s, true))
+  with_server(() => {
+    _ = write_bytes("slow", "start", 1s)
+    wait(delay)
+    expect write_bytes("slow", "", 1s).is_closed() == is_late
+    _ = write_bytes("slow", "\n", 1s)
+    expect ask("status").at("state").text() == if is_late { "idle" } else { "weighing" }
+  })
+}
+
+test "a line that's cut off by its caller's leaving isn't run" {
+  with_server(() => {
+    _ = write_bytes("passerby", "load 13", 1s)
+    close("passerby")
+    wait(1s)
+    expect ask("status").at("load_setting_kg").int() == 12_000
   })
 }
 

@@ -1,11 +1,9 @@
 // Watches the hoist, and records its cycles and its emergency stops.
-import shared_state { Queue, Visitor }
+import shared_state { Visitor }
 import ./drum { Cause }
+import ./history { History }
 import ./hoist { Hoist }
 import ./ore { Bucket }
-
-const max_kept = 100_000
-const page_size = 100
 
 // One load's journey. Its time runs from when the bucket is ready to leave the station until its
 // partner is, so cycles follow each other with no gap.
@@ -24,8 +22,8 @@ pub data Cycle {
 pub data Trip { cause: Cause, at: Int, depth_a: Int, depth_b: Int, speed: Int }
 
 pub type Logbook {
-  pub readonly cycles: History<Cycle> = History {},
-  pub readonly trips: History<Trip> = History {},
+  pub readonly cycles: History<Cycle> = History(),
+  pub readonly trips: History<Trip> = History(),
   total_working_time: Int = 0,
   current: Cycle? = none,  // There's none until the first bucket has been loaded.
 }
@@ -33,8 +31,8 @@ pub type Logbook {
 pub fn Logbook.new() -> Logbook { Logbook {} }
 
 pub fn Logbook.visit_tables(edit self, edit visitor: Visitor) {
-  @cycles.kept.visit(edit visitor)
-  @trips.kept.visit(edit visitor)
+  @cycles.visit(edit visitor)
+  @trips.visit(edit visitor)
 }
 
 pub fn Logbook.mean_cycle_time(self) -> Int? {
@@ -73,28 +71,4 @@ fn Cycle.add_tick(edit self, before: Hoist, after: Hoist) {
   @delivered += after.ore.delivered - before.ore.delivered
   @top_speed = max(@top_speed, after.drum.speed.abs())
   @ended_at = after.now
-}
-
-// Entries are numbered from 1. The oldest are dropped, and the rest keep their numbers.
-pub type History<T: Copy + Owned> { pub readonly total: Int = 0, kept: Queue<T> = Queue() }
-
-fn History.add(edit self, take entry: T) {
-  if @kept.size() >= max_kept { _ = @kept.pop_front() }
-  @kept.push_back(entry)
-  @total += 1
-}
-
-pub fn History.latest(self) -> T? { @kept.get(@kept.size() - 1) }
-
-// The oldest entries whose numbers are above `after`, each with its number.
-pub fn History.page(self, after: Size) -> List<(Int, T)> {
-  dropped = @total - @kept.size()
-  first = max(after, dropped) + 1
-  var entries = List<(Int, T)>()
-  for number in first..first + page_size {
-    entry = @kept.get(number - dropped - 1) else break
-    entries.push((number, entry))
-  }
-
-  entries
 }

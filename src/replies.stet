@@ -1,8 +1,9 @@
 // What callers are told. Each reply is one line of JSON, and a field's name ends with its unit.
 import json { Json }
 import ./drum { Cause }
+import ./history { History }
 import ./hoist { Hoist }
-import ./logbook { Cycle, History, Trip }
+import ./logbook { Cycle, Trip }
 import ./ore { Bucket }
 import ./protocol { Query }
 import ./ropes

@@ -1,5 +1,5 @@
 fn history_of(count: Int) -> History<Int> {
-  var history = History<Int> {}
+  var history = History<Int>()
   for number in 1..=count { history.add(-number) }
   history
 }

@@ -90,6 +90,10 @@ pub fn done(state: State) -> Text {
 }
 
 pub fn answer(state: State, query: Query) -> Text {
+  // What's proved of these reports is also true of the JSON that's sent.
+  claim if query is :production { json.spells(result, production(state)) }
+  claim if query is :trips(after) { json.spells(result, trip_page(state.logbook.trips, after)) }
+
   match query {
     :status => json.encode(status(state.hoist))
     :production => json.encode(production(state))
@@ -171,7 +175,23 @@ fn cycle_page(history: History<Cycle>, after: Size) -> CyclePage {
   CyclePage { total: history.total, cycles }
 }
 
+// A report counts tenths of a second, whole millimeters and the nearest millimeter a second.
+spec fn reports_trip(report: TripReport, trip: Trip) -> Bool {
+  report.cause == trip.cause
+    and report.time_s.units == trip.at
+    and report.a_depth_m.units == trip.depth_a / 1000
+    and report.b_depth_m.units == trip.depth_b / 1000
+    and (report.speed_mps.units * 100 - trip.speed).abs() <= 50
+}
+
 fn trip_page(history: History<Trip>, after: Size) -> TripPage {
+  // Each stop on the page is reported as it was logged.
+  claim result.total == history.total
+  claim result.trips.size == history.page(after).size
+  claim every i, (number, trip) in history.page(after) {
+    result.trips[i].number == number and reports_trip(result.trips[i], trip)
+  }
+
   trips = history.page(after).map(((number, trip)) => TripReport {
     number,
     time_s: seconds(trip.at),

@@ -17,6 +17,19 @@ pub type Rate = Int where 0 <= it <= 10_000
 const tick_length: Duration = 1s / second
 
 pub type State { pub readonly hoist: Hoist, pub readonly logbook: Logbook = Logbook() }
+  // A stop that's latched is the last in the log, which gives the same cause as the brake.
+  claim if @hoist.drum.brake is :tripped(cause) {
+    @logbook.trips.entries.last() is some(trip) and trip.cause == cause
+  }
+
+  claim every method { logs_each_trip(old self, self) }
+  // What has been logged is never changed.
+  claim every method {
+    (old @logbook).trips.entries.is_prefix_of(@logbook.trips.entries)
+  }
+  claim every method {
+    (old @logbook).cycles.entries.is_prefix_of(@logbook.cycles.entries)
+  }
 
 fn State.visit_tables(edit self, edit visitor: Visitor) { @logbook.visit_tables(edit visitor) }
 
@@ -30,8 +43,17 @@ spec fn logs_each_trip(before: State, after: State) -> Bool {
   after.logbook.trips.total == before.logbook.trips.total + if has_tripped { 1 } else { 0 }
 }
 
+// A stop that has just been logged says when it happened, and where and how fast the buckets were.
+spec fn describes_new_trip(before: State, after: State) -> Bool {
+  trip = after.logbook.trips.entries.get(before.logbook.trips.total) else return true
+  trip.at == after.hoist.now
+    and trip.depth_a == after.hoist.depth(:a)
+    and trip.depth_b == after.hoist.depth(:b)
+    and trip.speed == after.hoist.drum.speed
+}
+
 pub fn State.obey(edit self, command: Command) {
-  claim logs_each_trip(old self, self)
+  claim describes_new_trip(old self, self)
 
   before = @hoist
   @hoist.obey(command)
@@ -39,7 +61,7 @@ pub fn State.obey(edit self, command: Command) {
 }
 
 fn State.tick(edit self) {
-  claim logs_each_trip(old self, self)
+  claim describes_new_trip(old self, self)
 
   before = @hoist
   @hoist.tick()
@@ -48,7 +70,15 @@ fn State.tick(edit self) {
 }
 
 pub fn State.advance(edit self, ticks: Step) {
-  for _ in 0..ticks { @tick() }
+  claim @hoist.now == old @hoist.now + ticks
+
+  for _ in 0..ticks {
+    // A stop stays latched, so however long the step is, there's at most one.
+    invariant if old @hoist.drum.brake is :tripped(_) { @hoist.drum.brake == old @hoist.drum.brake }
+    invariant logs_each_trip(old self, self)
+
+    @tick()
+  }
 }
 
 // Advances the simulation until the server stops. Ticks that are late are made up.

@@ -47,6 +47,21 @@ pub type Hoist {
   is_started: Bool = false,
   rng: random.Rng,
 }
+  // The brake is on while ore is weighed, poured or tipped.
+  claim if @drum.brake is :released { @stage is :winding }
+  // A load is poured only at the station, and all of it before the next is weighed.
+  claim match @stage {
+    :weighing => @flask == 0
+    :winding => @flask == @weighed
+    :loading => @flask <= @weighed
+  }
+  // A bucket descends empty, so no ore is carried over from one load to the next.
+  claim @ore.aboard.get(@next_to_load) <= @poured()
+
+// How much of the load at the station has been poured.
+pub spec fn Hoist.poured(self) -> Int {
+  if @stage is :loading { @weighed - @flask } else { 0 }
+}
 
 pub fn Hoist.new(seed: Int) -> Hoist { Hoist { rng: random.new(seed) } }
 
@@ -176,6 +191,8 @@ fn Hoist.drive_demand(self, speed: Int) -> Int {
 fn Hoist.target(self) -> Int { landings.loading_position(@next_to_load, @weighed) }
 
 fn Hoist.weigh(edit self) {
+  proved require @stage is :weighing
+
   @weighed = landings.weigh_load(@load_setting, edit @rng)
   if @faults.has(:sticky_gate) { @weighed += @weighed / 4 }
   @flask = @weighed
@@ -184,11 +201,15 @@ fn Hoist.weigh(edit self) {
 }
 
 fn Hoist.prove_torque(edit self) {
+  proved require @stage is :winding
+
   @drum.release(@motor.force, @ore.aboard)
   if @drum.brake is :set and @proving_time >= proving_time_limit { @drum.trip(:torque_not_proved) }
 }
 
 fn Hoist.wind(edit self) {
+  proved require @drum.brake is not :set
+
   depth_before = @depth(:a)
   @drum.turn(@motor.force, @ore.aboard)
   drift = if @faults.has(:slipping_counter) { counter.slipping_drift } else { @drift }
@@ -203,6 +224,8 @@ fn Hoist.wind(edit self) {
 }
 
 fn Hoist.load_and_tip(edit self) {
+  proved require @stage is :loading
+
   landings.transfer(edit @ore, edit @flask, @next_to_load, @drum.position, edit @rng)
   upper = @next_to_load.partner()
   if @flask == 0 and @ore.aboard.get(upper) == 0 {

@@ -10,12 +10,20 @@ import ./ore { Bucket }
 pub data Cycle {
   bucket: Bucket,
   weighed: Int,
+  ended_at: Int,
   delivered: Int = 0,
-  ended_at: Int = 0,
   working_time: Int = 0,
   winding_time: Int = 0,  // the part of the working time in which the brake was off
   delay: Int = 0,         // time spent idle or tripped
   top_speed: Int = 0,
+}
+
+pub spec fn Cycle.duration(self) -> Int { @working_time + @delay }
+
+pub spec fn Cycle.began_at(self) -> Int { @ended_at - @duration() }
+
+spec fn Cycle.has_possible_times(self) -> Bool {
+  0 <= @winding_time <= @working_time and @delay >= 0
 }
 
 // How things stood when the brake tripped.
@@ -25,8 +33,11 @@ pub type Logbook {
   pub readonly cycles: History<Cycle> = History(),
   pub readonly trips: History<Trip> = History(),
   total_working_time: Int = 0,
-  current: Cycle? = none,  // There's none until the first bucket has been loaded.
+  pub readonly current: Cycle? = none,  // There's none until the first bucket has been loaded.
 }
+  claim @total_working_time == @cycles.entries.sum(cycle => cycle.working_time)
+  claim every cycle in @cycles.entries { cycle.has_possible_times() }
+  claim if @current is some(cycle) { cycle.has_possible_times() }
 
 pub fn Logbook.new() -> Logbook { Logbook {} }
 
@@ -36,6 +47,11 @@ pub fn Logbook.visit_tables(edit self, edit visitor: Visitor) {
 }
 
 pub fn Logbook.mean_cycle_time(self) -> Int? {
+  claim match result {
+    some(mean) => mean == @cycles.entries.sum(cycle => cycle.working_time) / @cycles.entries.size
+    none => @cycles.entries.size == 0
+  }
+
   if @cycles.total == 0 { none } else { @total_working_time / @cycles.total }
 }
 
@@ -61,7 +77,7 @@ pub fn Logbook.time_cycle(edit self, before: Hoist, after: Hoist) {
       @cycles.add(finished)
     }
 
-    @current = Cycle { bucket: before.next_to_load, weighed: before.weighed }
+    @current = Cycle { bucket: before.next_to_load, weighed: before.weighed, ended_at: after.now }
   }
 }
 

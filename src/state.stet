@@ -1,6 +1,7 @@
 // The one simulation that all callers share, and the clock that drives it.
 import shared_state { SharedState, Visitor }
 import tasks
+import ./accounts
 import ./hoist { Command, Hoist }
 import ./logbook { Logbook }
 import ./units { second }
@@ -17,6 +18,11 @@ pub type Rate = Int where 0 <= it <= 10_000
 const tick_length: Duration = 1s / second
 
 pub type State { pub readonly hoist: Hoist, pub readonly logbook: Logbook = Logbook() }
+  claim accounts.ore_adds_up(@hoist, @logbook)
+  claim accounts.loads_are_possible(@hoist, @logbook)
+  claim accounts.time_adds_up(@hoist, @logbook)
+  claim accounts.cycles_follow_on(@logbook)
+
   // A stop that's latched is the last in the log, which gives the same cause as the brake.
   claim if @hoist.drum.brake is :tripped(cause) {
     @logbook.trips.entries.last() is some(trip) and trip.cause == cause
@@ -72,7 +78,9 @@ fn State.tick(edit self) {
 pub fn State.advance(edit self, ticks: Step) {
   claim @hoist.now == old @hoist.now + ticks
 
-  for _ in 0..ticks {
+  for done in 0..ticks {
+    invariant @hoist.now == old @hoist.now + done
+
     // A stop stays latched, so however long the step is, there's at most one.
     invariant if old @hoist.drum.brake is :tripped(_) { @hoist.drum.brake == old @hoist.drum.brake }
     invariant logs_each_trip(old self, self)

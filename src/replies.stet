@@ -91,7 +91,9 @@ pub fn done(state: State) -> Text {
 
 pub fn answer(state: State, query: Query) -> Text {
   // What's proved of these reports is also true of the JSON that's sent.
+  claim if query is :status { json.spells(result, status(state.hoist)) }
   claim if query is :production { json.spells(result, production(state)) }
+  claim if query is :cycles(after) { json.spells(result, cycle_page(state.logbook.cycles, after)) }
   claim if query is :trips(after) { json.spells(result, trip_page(state.logbook.trips, after)) }
 
   match query {
@@ -104,6 +106,14 @@ pub fn answer(state: State, query: Query) -> Text {
 }
 
 fn status(hoist: Hoist) -> Status {
+  claim result.brake_released == (hoist.drum.brake is :released)
+  claim every cause: Cause {
+    (result.trip == cause) == (hoist.drum.brake == :tripped(cause))
+  }
+
+  // The office is never shown a brake that's off during an emergency stop.
+  claim if result.trip is not none { not result.brake_released and result.state == "tripped" }
+
   Status {
     time_s: seconds(hoist.now),
     state: hoist.activity().name,
@@ -143,6 +153,12 @@ fn production(state: State) -> Production {
   claim result.loaded_kg == result.aboard_kg + result.delivered_kg + result.spilled_kg
   claim result.delivered_t.units == result.delivered_kg
 
+  // They're the simulation's own.
+  claim result.loaded_kg == state.hoist.ore.loaded
+  claim result.delivered_kg == state.hoist.ore.delivered
+  claim result.spilled_kg == state.hoist.ore.spilled
+  claim result.cycles == state.logbook.cycles.total and result.trips == state.logbook.trips.total
+
   stock = state.hoist.ore
   Production {
     time_s: seconds(state.hoist.now),
@@ -159,6 +175,13 @@ fn production(state: State) -> Production {
 }
 
 fn cycle_page(history: History<Cycle>, after: Size) -> CyclePage {
+  // Each cycle on the page is reported as it was logged.
+  claim result.total == history.total
+  claim result.cycles.size == history.page(after).size
+  claim every i, (number, cycle) in history.page(after) {
+    result.cycles[i].number == number and reports_cycle(result.cycles[i], cycle)
+  }
+
   cycles = history.page(after).map(((number, cycle)) => CycleReport {
     number,
     bucket: cycle.bucket.name,
@@ -173,15 +196,6 @@ fn cycle_page(history: History<Cycle>, after: Size) -> CyclePage {
   })
 
   CyclePage { total: history.total, cycles }
-}
-
-// A report counts tenths of a second, whole millimeters and the nearest millimeter a second.
-spec fn reports_trip(report: TripReport, trip: Trip) -> Bool {
-  report.cause == trip.cause
-    and report.time_s.units == trip.at
-    and report.a_depth_m.units == trip.depth_a / 1000
-    and report.b_depth_m.units == trip.depth_b / 1000
-    and (report.speed_mps.units * 100 - trip.speed).abs() <= 50
 }
 
 fn trip_page(history: History<Trip>, after: Size) -> TripPage {
@@ -206,4 +220,33 @@ fn trip_page(history: History<Trip>, after: Size) -> TripPage {
 
 fn limit(depth: Int) -> Limit {
   Limit { depth_m: meters(depth), limit_mps: meters_per_second(shaft.speed_limit(depth)) }
+}
+
+// ## What the claims ask of a report
+
+// Times are in tenths of a second, which are ticks.
+spec fn reports_cycle(report: CycleReport, cycle: Cycle) -> Bool {
+  report.bucket == cycle.bucket.name
+    and report.ended_s.units == cycle.ended_at
+    and report.cycle_s.units == cycle.working_time
+    and report.wind_s.units == cycle.winding_time
+    and report.delay_s.units == cycle.delay
+    and reports_speed(report.top_speed_mps, cycle.top_speed)
+    and report.weighed_kg == cycle.weighed
+    and report.delivered_kg == cycle.delivered
+    and report.delivered_kg + report.spilled_kg == report.weighed_kg
+}
+
+// Depths are in whole millimeters.
+spec fn reports_trip(report: TripReport, trip: Trip) -> Bool {
+  report.cause == trip.cause
+    and report.time_s.units == trip.at
+    and report.a_depth_m.units == trip.depth_a / 1000
+    and report.b_depth_m.units == trip.depth_b / 1000
+    and reports_speed(report.speed_mps, trip.speed)
+}
+
+// A speed is given to the nearest millimeter a second, which is 100 micrometers a tick.
+spec fn reports_speed(reported: MetersPerSecond, speed: Int) -> Bool {
+  (reported.units * 100 - speed).abs() <= 50
 }

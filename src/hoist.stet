@@ -58,6 +58,16 @@ pub type Hoist {
   // A bucket descends empty, so no ore is carried over from one load to the next.
   claim @ore.aboard.get(@next_to_load) <= @poured()
 
+  // The brake releases only while the motor is really holding what's on the ropes.
+  claim every method {
+    if @drum.brake is :released and old @drum.brake is not :released {
+      drum.holds(@motor.force, @imbalance())
+    }
+  }
+  claim every method except [obey, reset] {
+    if old @drum.brake is :tripped(_) { @drum.brake == old @drum.brake }
+  }
+
 // How much of the load at the station has been poured.
 pub spec fn Hoist.poured(self) -> Int {
   if @stage is :loading { @weighed - @flask } else { 0 }
@@ -95,6 +105,19 @@ pub fn Hoist.obey(edit self, command: Command) fails Refusal {
     command is :reset and @drum.speed == 0 and @activity() is :idle
   }
 
+  // An emergency stop is never refused.
+  claim if command is :emergency_stop { succeeds and @drum.brake is :tripped(_) }
+
+  // At a standstill, only a motor that has overheated can prevent a reset.
+  claim if command is :reset and old @drum.speed == 0 {
+    @drum.brake is not :tripped(_)
+      or (@drum.brake is :tripped(:motor_overheated) and @motor.temperature > 130 * units.degree)
+  }
+
+  claim if fails {
+    old @drum.brake is :tripped(_) and command is :start | :reset
+  }
+
   claim if fails { identical(self, old self) }
 
   match command {
@@ -129,12 +152,10 @@ fn Hoist.reset(edit self) {
 // ## Time
 
 pub fn Hoist.tick(edit self) {
-  // The brake releases only while the motor is really holding what's on the ropes.
-  claim if @drum.brake is :released and old @drum.brake is not :released {
-    drum.holds(@motor.force, @imbalance())
-  }
-
   claim if old @drum.brake is :set { @drum.position == old @drum.position }
+
+  // Ore is never poured or tipped while the buckets are moving, or during an emergency stop.
+  claim if @ore != old @ore { old @drum.brake is :set and @drum.speed == 0 }
 
   // An emergency stop stays latched, and brings the buckets to rest.
   claim if old @drum.brake is :tripped(_) {

@@ -28,6 +28,11 @@ pub type State { pub readonly hoist: Hoist, pub readonly logbook: Logbook = Logb
     @logbook.trips.entries.last() is some(trip) and trip.cause == cause
   }
 
+  // Only a caller's command can clear a stop.
+  claim every method except [obey] {
+    if old @hoist.drum.brake is :tripped(_) { @hoist.drum.brake == old @hoist.drum.brake }
+  }
+
   claim every method { logs_each_trip(old self, self) }
   // What has been logged is never changed.
   claim every method {
@@ -60,6 +65,8 @@ spec fn describes_new_trip(before: State, after: State) -> Bool {
 
 pub fn State.obey(edit self, command: Command) {
   claim describes_new_trip(old self, self)
+  claim if command is :emergency_stop { succeeds and @hoist.drum.brake is :tripped(_) }
+  claim if fails { identical(self, old self) }
 
   before = @hoist
   @hoist.obey(command)

@@ -5,6 +5,7 @@ SPEC.md is a brief, so these were decided without the owner.
 - **Does the office's software expect a particular protocol?** None is named. A request is a line of words, and a reply is a line of JSON.
 - **Should every caller be allowed to command?** There's no sign-in, so whoever can reach the port can. Listen on a trusted network.
 - **Should the totals outlive a restart?** They don't. Each start is a new simulation, and the same seed repeats it.
+- **Should the hoist rest its motor, against a caller's orders, to avoid overheating?** It doesn't. A caller that sends `stop` as soon as the brake releases, and `start` as soon as it sets, keeps the motor holding a full load at a standstill. After about 40 minutes of that, or 26 with the largest load, a healthy hoist trips with `motor_overheated`. That's taken to be the caller's doing, and not the hoist tripping by itself (rule 6).
 - **Which ton?** The metric one, of 1,000 kg.
 - **Which hoist?** No sizes are given. This one lifts 12 tons from 1,200 m at up to 12 m/s.
 

@@ -21,6 +21,12 @@ pub fn has_arrived(counted: Int, target: Int) -> Bool {
 
 // The speed to aim for on the way from the counted position to the target.
 pub fn speed_demand(counted: Int, target: Int, speed: Int, motor_limit: Int) -> Int {
+  proved require motor_limit >= shaft.creep_speed
+
+  // It's under the limits for the counted depth and for the motor, and never away from the target.
+  claim result.abs() < shaft.speed_limit(counted) and result.abs() < motor_limit
+  claim if counted < target { result >= 0 } else { result <= 0 }
+
   if has_arrived(counted, target) { return 0 }
 
   next_travel = speed.abs() + ramp

@@ -120,6 +120,42 @@ test "no ordinary orders make a healthy hoist speed or trip" (seed: Int, orders:
   }
 }
 
+test "after an emergency stop at any depth, a healthy hoist finishes its wind within its limits" {
+  var hoist = lifted_to(each(1200, 1198, 1150, 600, 130, 100, 50, 20, 10, 5, 3, 2, 1) * meter)
+  hoist.obey(:emergency_stop)
+  hoist.run_until(now => now.drum.speed == 0)
+  for command in [Command.reset, :start] { hoist.obey(command) }
+
+  load = hoist.ore.aboard.a
+  hoist.run_until(now => not now.is_within_limits() or now.next_to_load is :a)
+  expect hoist.is_within_limits()
+  expect hoist.ore.delivered == load
+}
+
+test "a warm hoist keeps to its limits when it's stopped and started every few seconds" {
+  (running, resting) = each((3, 1), (5, 3), (30, 5))
+  var hoist = Hoist(1)
+  for command in [Command.set_load(14_000), :start] { hoist.obey(command) }
+  hoist.run_until(now => now.motor.temperature > 105 * degree)
+  for ticks in 0..20 * minute {
+    hoist.obey(if ticks / second % (running + resting) < running { :start } else { :stop })
+    hoist.tick()
+    expect hoist.is_within_limits()
+  }
+}
+
+// This is the one known way to trip a healthy hoist without `estop`. NOTES.md asks about it.
+test "stopping each time that the brake releases keeps the motor straining until it overheats" {
+  var hoist = lifted_to(1190 * meter)
+  while hoist.activity() is not :tripped and hoist.now < 60 * minute {
+    hoist.obey(if hoist.drum.brake is :released { :stop } else { :start })
+    hoist.tick()
+  }
+
+  expect hoist.drum.trip_cause() == :motor_overheated
+  expect hoist.now > 30 * minute
+}
+
 // ## Faults
 
 test "each failure trips for its own cause, and the load arrives once it's repaired" {

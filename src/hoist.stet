@@ -114,6 +114,9 @@ pub fn Hoist.obey(edit self, command: Command) fails Refusal {
       or (@drum.brake is :tripped(:motor_overheated) and @motor.temperature > 130 * units.degree)
   }
 
+  // A reset does nothing to a hoist that hasn't tripped.
+  claim if command is :reset and old @drum.brake is not :tripped(_) { identical(self, old self) }
+
   claim if fails {
     old @drum.brake is :tripped(_) and command is :start | :reset
   }
@@ -153,6 +156,11 @@ fn Hoist.reset(edit self) {
 
 pub fn Hoist.tick(edit self) {
   claim if old @drum.brake is :set { @drum.position == old @drum.position }
+
+  // A motor that has become too weak for the imbalance isn't left to hold it, on either side.
+  claim if old @drum.brake is :released and @drum.brake is :released and @faults.has(:weak_motor) {
+    -motor.weakened_force < (old self).imbalance() < motor.weakened_force
+  }
 
   // Ore is never poured or tipped while the buckets are moving, or during an emergency stop.
   claim if @ore != old @ore { old @drum.brake is :set and @drum.speed == 0 }

@@ -96,6 +96,19 @@ test "an emergency stop holds until it's reset, and a reset doesn't restart the 
   hoist.run_until(now => now.ore.delivered > 0)
 }
 
+test "a stop pauses loading, and a start pours the rest" {
+  var hoist = Hoist(1)
+  hoist.obey(:start)
+  hoist.run_until(now => now.ore.loaded == 5000)
+  hoist.obey(:stop)
+  hoist.run_for(minute)
+  expect (hoist.activity(), hoist.ore.loaded) == (:idle, 5000)
+
+  hoist.obey(:start)
+  hoist.run_until(now => now.next_to_load is :b)
+  expect hoist.ore.loaded == hoist.weighed
+}
+
 type Pause = Int where 0 <= it <= 2 * minute
 type Order = start | stop | set_load(LoadSetting)
 
@@ -158,16 +171,19 @@ test "stopping each time that the brake releases keeps the motor straining until
 
 // ## Faults
 
+// A fault, the rising bucket's depth in meters when it begins, and the stop that it causes.
+const failures: List<(Fault, Int, drum.Cause)> = [
+  (:stuck_drive, 600, :too_fast_to_stop),
+  (:runaway_drive, 30, :too_fast_to_stop),
+  (:runaway_drive, 600, :overspeed),
+  (:stuck_drive, 3, :overwind),
+  (:slipping_counter, 500, :marker_mismatch),
+  (:weak_motor, 1200, :torque_not_proved),
+  (:weak_motor, 900, :torque_lost),
+]
+
 test "each failure trips for its own cause, and the load arrives once it's repaired" {
-  (fault, depth, cause) = each(
-    (Fault.stuck_drive, 600, drum.Cause.too_fast_to_stop),
-    (Fault.runaway_drive, 30, drum.Cause.too_fast_to_stop),
-    (Fault.runaway_drive, 600, drum.Cause.overspeed),
-    (Fault.stuck_drive, 3, drum.Cause.overwind),
-    (Fault.slipping_counter, 500, drum.Cause.marker_mismatch),
-    (Fault.weak_motor, 1200, drum.Cause.torque_not_proved),
-    (Fault.weak_motor, 900, drum.Cause.torque_lost),
-  )
+  (fault, depth, cause) = each(failures)
   var hoist = lifted_to(depth * meter)
   hoist.obey(:set_fault(fault, true))
   hoist.run_for(2 * minute)
@@ -179,6 +195,52 @@ test "each failure trips for its own cause, and the load arrives once it's repai
   hoist.obey(:start)
   hoist.run_until(now => now.ore.delivered > 11_500)
   expect hoist.ore.spilled < 150
+}
+
+test "each failure has the same cause when it's bucket B that's rising" {
+  (fault, depth, cause) = each(failures)
+  var hoist = lifted_to(600 * meter)
+  hoist.run_until(now => now.next_to_load is :a)
+  hoist.run_until(now => ropes.paid_out(:b, now.drum.position) <= depth * meter)
+  hoist.obey(:set_fault(fault, true))
+  hoist.run_for(2 * minute)
+  expect hoist.drum.trip_cause() == cause
+}
+
+test "a stuck or runaway drive ignores a stop, but not an emergency stop" {
+  var hoist = lifted_to(1190 * meter)
+  speed = hoist.drum.speed.abs()
+  hoist.obey(:set_fault(each(:stuck_drive, :runaway_drive), true))
+  hoist.obey(:stop)
+  hoist.run_for(2 * second)
+  expect hoist.activity() == :stopping and hoist.drum.speed.abs() >= speed
+
+  hoist.obey(:emergency_stop)
+  hoist.run_for(3 * second)
+  expect hoist.drum.speed == 0 and hoist.drum.trip_cause() == :operator
+}
+
+test "a reset puts the counter right and forgets the last marker, but repairs nothing" {
+  var hoist = lifted_to(500 * meter)
+  hoist.obey(:set_fault(:slipping_counter, true))
+  hoist.run_for(minute)
+  expect hoist.counter.position - hoist.drum.position > 5 * meter
+  expect hoist.counter.last_correction is not none
+
+  hoist.obey(:reset)
+  expect hoist.counter.position == hoist.drum.position
+  expect hoist.counter.last_correction is none
+  expect hoist.faults == [:slipping_counter]
+}
+
+test "a weak motor has 8 s to prove itself" {
+  var hoist = Hoist(1)
+  for command in [Command.set_fault(:weak_motor, true), :start] { hoist.obey(command) }
+  hoist.run_until(now => now.activity() is :proving)
+  hoist.run_for(8 * second - 1)
+  expect hoist.activity() == :proving
+  hoist.tick()
+  expect hoist.drum.trip_cause() == :torque_not_proved
 }
 
 test "a repaired motor gets its full time to prove itself, even if it's restarted at once" {

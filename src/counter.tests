@@ -16,3 +16,10 @@ test "a marker is seen once in either direction, even if a tick ends exactly on 
   expect marker_between(101 * meter, 100 * meter) is none
   expect marker_between(100 * meter, 99 * meter) == 100 * meter
 }
+
+test "the counter is trusted if it's up to 2 m out, either way" {
+  (error, should_trust) = each((2 * meter, true), (2 * meter + 1, false))
+  var counter = Counter(600 * meter + each(1, -1) * error)
+  is_trusted = counter.correct(600 * meter, 600 * meter)
+  expect is_trusted == should_trust
+}

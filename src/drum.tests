@@ -1,6 +1,10 @@
 const empty = Payloads {}
 
-fn moving(position: Position, speed: Speed) -> Drum { Drum { position, speed, brake: :released } }
+fn moving(position: Position, speed: Speed) -> Drum {
+  require governed(position, speed) is :released
+
+  Drum { position, speed, brake: :released }
+}
 
 // Holds the drum's speed until it trips and stops. Returns where it tripped.
 fn Drum.coast(edit self) -> Position {
@@ -47,10 +51,11 @@ test "creeping 2 m past a landing trips, and backing out doesn't" {
 }
 
 test "going a tenth over full speed trips, even in the middle of the shaft" {
-  var drum = moving(600 * meter, overspeed)
+  direction = each(1, -1)
+  var drum = moving(600 * meter, direction * 132 * meter_per_second / 10)
   drum.turn(0, empty)
   expect drum.brake == :released
-  drum.turn(1000, empty)
+  drum.turn(direction * 1000, empty)
   expect drum.brake == :tripped(:overspeed)
 }
 

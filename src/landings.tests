@@ -32,3 +32,19 @@ test "one bucket is tipped while its partner is loaded, and delivers only if it'
   load(edit stock, :a, ropes.position_for(:b, depth), 12_000)
   expect (stock.aboard.b, stock.delivered) == (0, delivered)
 }
+
+test "a bucket catches ore up to 0.75 m above or below the station" {
+  (offset, should_catch) = each((750 * millimeter, true), (751 * millimeter, false))
+  var stock = Ore()
+  load(edit stock, :a, station_depth + each(1, -1) * offset, 100)
+  expect (stock.aboard.a > 0) == should_catch
+}
+
+// The 100 kg stretch the rope by less than a millimeter.
+test "a bucket delivers up to 2 m above or below the dump" {
+  (offset, delivered) = each((1999 * millimeter, 100), (2001 * millimeter, 0))
+  var stock = Ore()
+  stock.pour(:b, 100, missed: 0)
+  load(edit stock, :a, ropes.position_for(:b, each(1, -1) * offset), 100)
+  expect (stock.aboard.b, stock.delivered) == (0, delivered)
+}

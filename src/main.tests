@@ -188,7 +188,7 @@ test "a caller may be silent for 10 minutes, and no longer" {
 }
 
 test "a line that takes over 30 s to arrive closes the connection, and isn't run" {
-  (delay, is_late) = each((27s, false), (32s, true))
+  (delay, is_late) = each((27s, false), (30s, true))
   with_server(() => {
     _ = write_bytes("slow", "start", 1s)
     wait(delay)

@@ -22,3 +22,8 @@ test "a resting motor cools, and more slowly without its fan" {
   for _ in 0..cooling_time { motor.run(0, 0, has_fan) }
   expect motor.temperature / degree == celsius
 }
+
+test "the motor overheats at 155 degrees, and may restart at 130" {
+  expect motor_at(155).is_overheated() and not motor_at(154).is_overheated()
+  expect motor_at(130).has_cooled() and not motor_at(131).has_cooled()
+}

@@ -17,6 +17,11 @@ pub spec fn ore_adds_up(hoist: Hoist, logbook: Logbook) -> Bool {
     and hoist.ore.spilled == finished.sum(cycle => cycle.weighed - cycle.delivered) + spilled
 }
 
+pub proof fn spillage_is_the_rest(cycles: [Cycle]) {
+  claim cycles.sum(cycle => cycle.weighed - cycle.delivered)
+    == cycles.sum(cycle => cycle.weighed) - cycles.sum(cycle => cycle.delivered)
+}
+
 // No cycle is credited with more than its own load, which would make its spillage negative.
 pub spec fn loads_are_possible(hoist: Hoist, logbook: Logbook) -> Bool {
   rising = hoist.next_to_load.partner()

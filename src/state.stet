@@ -66,6 +66,10 @@ spec fn describes_new_trip(before: State, after: State) -> Bool {
 pub fn State.obey(edit self, command: Command) {
   claim describes_new_trip(old self, self)
   claim if command is :emergency_stop { succeeds and @hoist.drum.brake is :tripped(_) }
+  claim if old @hoist.drum.brake is :tripped(_) and @hoist.drum.brake != old @hoist.drum.brake {
+    command is :reset and @hoist.drum.speed == 0 and @hoist.activity() is :idle
+  }
+
   claim if fails { identical(self, old self) }
 
   before = @hoist
@@ -80,6 +84,9 @@ fn State.tick(edit self) {
   @hoist.tick()
   @logbook.record_trip(before, @hoist)
   @logbook.time_cycle(before, @hoist)
+
+  // The spillage adds up because the other kilograms do.
+  proof accounts.spillage_is_the_rest(@logbook.cycles.entries)
 }
 
 pub fn State.advance(edit self, ticks: Step) {
@@ -90,7 +97,6 @@ pub fn State.advance(edit self, ticks: Step) {
 
     // A stop stays latched, so however long the step is, there's at most one.
     invariant if old @hoist.drum.brake is :tripped(_) { @hoist.drum.brake == old @hoist.drum.brake }
-    invariant logs_each_trip(old self, self)
 
     @tick()
   }

@@ -56,7 +56,7 @@ A refusal is `{"error":"…"}`, and changes nothing. An argument that isn't allo
 A field's name ends with its unit. Times are simulated seconds since the server started, and depths are below the dump. A positive speed or force lowers bucket A. In `status`:
 - `state` is `idle`, `weighing`, `proving` (the motor is pulling against the brake), `winding`, `loading`, `stopping` or `tripped`.
 - `counter_m` is where the counter thinks that bucket A would hang if it were empty, and `counter_error_m` is how wrong that is.
-- `weighed_kg` is the load that's waiting at the station or being poured.
+- `weighed_kg` is the load that's waiting at the station or being poured. Once it's poured, it's shown until the next is weighed.
 
 | Cause of a stop | Meaning | To see it |
 |-|-|-|
@@ -73,15 +73,38 @@ One more fault, `sticky_gate`, overfills the buckets so that ore is spilled.
 
 ## What's proved
 
-These hold for any commands and faults.
-- The brake releases only while the motor is pulling against the imbalance, and harder than it.
-- The brake is never off while a bucket is too fast to stop in the remaining shaft, and no bucket ever goes past the top or the bottom of the shaft.
-- An emergency stop slows the hoist at every tick until it's at rest. It keeps its cause until a `reset` at a standstill, which doesn't restart the hoist.
-- The kilograms loaded always equal those aboard, delivered and spilled, in the simulation and in the figures that `production` works out.
-- The count of emergency stops rises by one when the brake trips, and at no other time.
+These hold for any seed, commands and faults.
 
-The rest is only tested. That includes the formulas for imbalance, stretch and heat, that a healthy hoist delivers its ore within its speed limits and never trips, that each failure gives the right cause and can be recovered from, the contents of the lists of cycles and stops, and reading requests and writing replies.
+**The brake**
+- It releases only while the motor is pulling against the imbalance, and harder than it.
+- It's never off while a bucket is too fast to stop in the remaining shaft, and no bucket ever goes past the top or the bottom of the shaft.
+- An emergency stop slows the hoist at every tick until it's at rest. It keeps its cause until a `reset` at a standstill, which doesn't restart the hoist.
+- `estop` is never refused. A `reset` at a standstill clears a stop, unless its cause is `motor_overheated` and the motor is still over 130 °C. A command that the hoist refuses changes nothing.
+- `status` says truly whether the brake is off, and which cause is latched.
+
+**Emergency stops**
+- One is logged each time that the brake trips, and at no other time. It has the cause that the brake latched, and the time, depths and speed at the end of that tick or command.
+
+**Ore and cycles**
+- The kilograms loaded always equal those aboard, delivered and spilled, and `production` gives those totals. Ore is poured and tipped only at a standstill, with the brake set.
+- The finished cycles' weighed, delivered and spilled kilograms, with those of the two loads still in hand, add up to the totals. No cycle delivers more than was weighed for it.
+- The buckets take turns, and each cycle begins as the one before it ends. The `cycle_s` and `delay_s` of all cycles, with the one under way, add up to the time since the first began. `wind_s` is never more than `cycle_s`.
+
+**The lists**
+- A stop or a cycle that has been logged is never changed. `trips` and `cycles` give a page of the latest 100,000, in order and with none left out, and each field is what was logged. Depths are given to the millimeter, and speeds to the millimeter a second.
+
+### Where the proofs stop
+
+These are only tested.
+- **The physics.** The proofs take the formulas for imbalance, stretch and heat as given.
+- **That a healthy hoist delivers its ore, keeps to its speed limits and never trips by itself.** It's proved only that the speed which the drive aims for is under the limits for the counted depth and for the motor. A caller can overheat a healthy motor, as NOTES.md explains.
+- **Which cause each failure trips for,** at what threshold, and that the hoist can then be put back to work.
+- **Which time counts as work, winding or delay,** and a cycle's top speed. Both lists are compared with a model that polls `status` at every tick.
+- **The other fields of the replies,** and the names of all of them. Whole replies are compared with samples.
+- **All that's around the simulation:** the options, that a seed repeats its run, the clock, reading requests, sending replies, and callers that act together. `server_full` isn't tested.
+
+It's checked at run time, and not proved, that numbers such as the totals and the temperature fit in 64 bits.
 
 ## The code
 
-Start at src/hoist.stet, which runs the cycle. The safety rules are in src/drum.stet, and the count of ore is in src/ore.stet. src/talk.stet handles a connection, and src/state.stet runs the clock.
+Start at src/hoist.stet, which runs the cycle. The safety rules are in src/drum.stet, and the count of ore is in src/ore.stet. src/logbook.stet records the cycles and stops, and src/accounts.stet says how the cycles have to add up. src/talk.stet handles a connection, and src/state.stet runs the clock.

@@ -26,3 +26,8 @@ test "a fault has to be a known one, and on or off" {
   expect parse("fault failed_fan off") == :command(:set_fault(:failed_fan, false))
   expect parse(each("fault gremlins on", "fault failed_fan maybe")) fails :bad_argument
 }
+
+test "a list can only begin after a whole number that isn't negative" {
+  number = each("-1", "1.5", "last", "9223372036854775807")
+  expect parse("{each("cycles", "trips")} {number}") fails :bad_argument
+}

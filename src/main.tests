@@ -122,6 +122,21 @@ test "a caller can cause a failure, and the office is told why the hoist stopped
   })
 }
 
+test "a motor that overheats during a stop for another cause has to cool before a reset" {
+  with_server(() => {
+    command(["fault failed_fan on", "start", "advance 2447.5", "fault runaway_drive on"])
+    while ask("status").at("motor_c").float() < 155.0 { command(["advance 0.1"]) }
+    expect ask("status").at("trip").text() == "overspeed"
+
+    command(["fault runaway_drive off", "fault failed_fan off", "advance 60"])
+    expect send("driver", "reset") == `{"error":"motor_too_hot"}`
+
+    command(["advance 240", "reset", "start", "advance 10"])
+    expect ask("status").at("state").text() == "winding"
+    expect ask("production").at("trips").int() == 1
+  })
+}
+
 test "when a start and an emergency stop arrive together, the brake stays on" {
   with_server(() => {
     _ = simulate(only: [], () => tasks.map(["start", "estop"], request => send(request, request)))

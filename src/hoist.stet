@@ -182,7 +182,7 @@ pub fn Hoist.tick(edit self) {
     :loading => @load_and_tip()
   }
 
-  if @motor.is_overheated() { @drum.trip(:motor_overheated) }
+  if @motor.is_overheated { @drum.trip(:motor_overheated) }
 }
 
 fn Hoist.run_motor(edit self) {

@@ -23,7 +23,16 @@ const iron_rise = 60 * degree
 const cooling_time = 1200 * second
 const cooling_time_without_fan = 5 * cooling_time
 
-pub type Motor { pub readonly force: Force = 0, pub readonly temperature: Int = ambient }
+pub type Motor {
+  pub readonly force: Force = 0,
+  pub readonly temperature: Int = ambient,
+  pub readonly is_overheated: Bool = false,
+}
+  // It's overheated from when it reaches 155 °C until it's down to 130 °C.
+  claim if @is_overheated { @temperature > 130 * degree } else { @temperature < 155 * degree }
+  claim every method {
+    if 130 * degree < @temperature < 155 * degree { @is_overheated == old @is_overheated }
+  }
 
 pub fn Motor.new() -> Motor { Motor {} }
 
@@ -36,6 +45,8 @@ pub fn Motor.run(edit self, force: Force, speed: Int, has_fan: Bool) {
   time_constant = if has_fan { cooling_time } else { cooling_time_without_fan }
   @temperature += (copper + iron) / cooling_time - (@temperature - ambient) / time_constant
   @force = force
+  if @temperature >= trip_temperature { @is_overheated = true }
+  if @temperature <= restart_temperature { @is_overheated = false }
 }
 
 // The fastest that the hoist may wind with the motor this hot.
@@ -45,7 +56,5 @@ pub fn Motor.speed_limit(self) -> Int {
   excess = @temperature.clamp(derate_from, derate_to) - derate_from
   full_speed - (full_speed - derated_speed) * excess / (derate_to - derate_from)
 }
-
-pub fn Motor.is_overheated(self) -> Bool { @temperature >= trip_temperature }
 
 pub fn Motor.has_cooled(self) -> Bool { @temperature <= restart_temperature }

@@ -1,4 +1,6 @@
-fn motor_at(celsius: Int) -> Motor { Motor { temperature: celsius * degree } }
+fn motor_at(celsius: Int) -> Motor {
+  Motor { temperature: celsius * degree, is_overheated: celsius >= 155 }
+}
 
 test "the speed limit falls from 12 m/s at 100 degrees to 4 m/s at 140" {
   (celsius, limit) = each((30, 12), (100, 12), (120, 8), (140, 4), (200, 4))
@@ -24,6 +26,10 @@ test "a resting motor cools, and more slowly without its fan" {
 }
 
 test "the motor overheats at 155 degrees, and may restart at 130" {
-  expect motor_at(155).is_overheated() and not motor_at(154).is_overheated()
-  expect motor_at(130).has_cooled() and not motor_at(131).has_cooled()
+  var motor = Motor()
+  while not motor.is_overheated { motor.run(peak_force, 0, true) }
+  expect units.celsius(motor.temperature) == 155
+
+  while motor.is_overheated { motor.run(0, 0, true) }
+  expect 130 * degree - degree / 100 < motor.temperature <= 130 * degree
 }

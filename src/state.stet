@@ -28,6 +28,9 @@ pub type State { pub readonly hoist: Hoist, pub readonly logbook: Logbook = Logb
     @logbook.trips.entries.last() is some(trip) and trip.cause == cause
   }
 
+  // An overheated motor is never put back to work, whatever stopped the hoist.
+  claim if @hoist.motor.is_overheated { @hoist.drum.brake is :tripped(_) }
+
   // Only a caller's command can clear a stop.
   claim every method except [obey] {
     if old @hoist.drum.brake is :tripped(_) { @hoist.drum.brake == old @hoist.drum.brake }

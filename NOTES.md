@@ -22,7 +22,7 @@ SPEC.md is a brief, so these were decided without the owner.
 - The hoist starts idle, cool and empty, with bucket A at the station. Time moves in ticks of 0.1 s.
 - The shaft goes on for 8 m above the dump, and 10 m below the station.
 - The speed limit is 1 m/s within 2 m of a landing, and rises to 12 m/s about 104 m from it. The drive keeps just under it. Breaking it isn't a trip by itself.
-- The motor's limit falls from 12 m/s at 100 °C to 4 m/s at 140 °C. After it overheats, a reset is refused until it's down to 130 °C.
+- The motor's limit falls from 12 m/s at 100 °C to 4 m/s at 140 °C. After it overheats, a reset is refused until it's down to 130 °C, even if the stop had another cause.
 - To release the brake, the motor has to show 110% of the imbalance, plus 10 kN.
 - The emergency brake always gives 3 m/s², and never fails. The governor trips early, by counting on 2.5 m/s² and one more tick of the worst acceleration.
 - Ropes stretch with their payload and their length, by 1.13 m for 12 tons at the station. They don't bounce.

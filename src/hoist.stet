@@ -110,8 +110,7 @@ pub fn Hoist.obey(edit self, command: Command) fails Refusal {
 
   // At a standstill, only a motor that has overheated can prevent a reset.
   claim if command is :reset and old @drum.speed == 0 {
-    @drum.brake is not :tripped(_)
-      or (@drum.brake is :tripped(:motor_overheated) and @motor.temperature > 130 * units.degree)
+    @drum.brake is not :tripped(_) or @motor.is_overheated
   }
 
   // A reset does nothing to a hoist that hasn't tripped.
@@ -140,9 +139,7 @@ pub fn Hoist.obey(edit self, command: Command) fails Refusal {
 fn Hoist.reset(edit self) {
   if @drum.brake is not :tripped(_) { return }
   if @drum.speed != 0 { fail Refusal.still_moving }
-  if @drum.brake is :tripped(:motor_overheated) and not @motor.has_cooled() {
-    fail Refusal.motor_too_hot
-  }
+  if @motor.is_overheated { fail Refusal.motor_too_hot }
 
   @drum.reset()
   @is_started = false

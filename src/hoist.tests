@@ -318,7 +318,7 @@ test "restarting again and again with a fault doesn't wedge a bucket at the top"
 fn Hoist.repair_and_deliver(edit self) {
   @obey(:emergency_stop)
   for fault in Fault.all { @obey(:set_fault(fault, false)) }
-  @run_until(now => now.drum.speed == 0 and now.motor.has_cooled())
+  @run_until(now => now.drum.speed == 0 and now.motor.temperature <= 130 * degree)
   for command in [Command.reset, :set_load(12_000), :start] { @obey(command) }
   delivered = @ore.delivered
   @run_for(20 * minute)

@@ -56,5 +56,3 @@ pub fn Motor.speed_limit(self) -> Int {
   excess = @temperature.clamp(derate_from, derate_to) - derate_from
   full_speed - (full_speed - derated_speed) * excess / (derate_to - derate_from)
 }
-
-pub fn Motor.has_cooled(self) -> Bool { @temperature <= restart_temperature }

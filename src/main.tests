@@ -93,6 +93,15 @@ test "one caller starts the hoist, and another sees the ore rise and arrive" {
   })
 }
 
+test "the smallest loads lose no more than a dribble at the chute" {
+  with_server(() => {
+    command(["load 1", "start"])
+    for _ in 0..24 { command(["advance 3600"]) }
+    production = ask("production")
+    expect production.at("spilled_kg").int() * 100 < production.at("loaded_kg").int()
+  })
+}
+
 test "an emergency stop outlasts its caller, and refuses a start until it's reset" {
   with_server(() => {
     command(["start", "advance 60"])

@@ -17,6 +17,23 @@ test "with the allowance for stretch, only a dribble is spilled" {
   expect 0 < stock.spilled < 70
 }
 
+test "about 0.3% is spilled at the chute, whatever the size of the loads" (
+  kg: LoadSetting,
+  seed: Int,
+) {
+  var stock = Ore(), rng = random.new(seed), bucket = Bucket.a
+  while stock.loaded < 1_000_000 {
+    var flask: Size = kg
+    while flask > 0 {
+      transfer(edit stock, edit flask, bucket, loading_position(bucket, kg), edit rng)
+    }
+
+    bucket = bucket.partner()
+  }
+
+  expect 2900 < stock.spilled < 3800
+}
+
 // About 7,950 kg stretches the rope by the chute's reach.
 test "without it, the bucket sinks away from the chute and the rest of the load is spilled" {
   var stock = Ore()

@@ -13,6 +13,9 @@ pub const default_load = 12_000
 const pour_rate = 1000 / second
 const tip_rate = 1200 / second
 
+// Even at the chute, one kilogram in this many misses the bucket.
+const dribble_ratio = 300
+
 // How far from its landing a bucket can be and still catch the ore, or hit the bin.
 const chute_reach = 750 * millimeter
 const bin_reach = 2 * meter
@@ -50,7 +53,7 @@ pub fn transfer(
 
   poured = min(flask, pour_rate)
   is_at_chute = (ropes.depth(lower, position, stock.aboard) - station_depth).abs() <= chute_reach
-  dribble = if rng.below(3) == 0 { min(poured, 1) } else { 0 }
+  dribble = if rng.below(dribble_ratio) < poured { 1 } else { 0 }
   stock.pour(lower, poured, missed: if is_at_chute { dribble } else { poured })
   flask -= poured
 

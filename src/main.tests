@@ -28,14 +28,14 @@ test "the example in README.md gives the replies that it shows" {
     expect send("office", "start") == `{"ok":true,"time_s":0.0}`
     expect send("office", "advance 200") == `{"ok":true,"time_s":200.0}`
     expect send("office", "production")
-      == `{"time_s":200.0,"delivered_t":12.111,"loaded_kg":24058,"aboard_kg":11870,`
-        + `"delivered_kg":12111,"spilled_kg":77,"cycles":1,"last_cycle_s":137.6,`
+      == `{"time_s":200.0,"delivered_t":12.111,"loaded_kg":24058,"aboard_kg":11871,`
+        + `"delivered_kg":12111,"spilled_kg":76,"cycles":1,"last_cycle_s":137.6,`
         + `"mean_cycle_s":137.6,"trips":0}`
     expect send("office", "fault stuck_drive on") == `{"ok":true,"time_s":200.0}`
     expect send("office", "advance 100") == `{"ok":true,"time_s":300.0}`
     expect send("office", "trips")
       == `{"total":1,"trips":[{"number":1,"time_s":264.9,"cause":"too_fast_to_stop",`
-        + `"a_depth_m":1174.949,"b_depth_m":25.117,"speed_mps":11.990}]}`
+        + `"a_depth_m":1174.948,"b_depth_m":25.118,"speed_mps":11.990}]}`
     expect send("office", "start") == `{"error":"tripped"}`
   })
 }

@@ -65,15 +65,15 @@ test "the status in mid-shaft" {
 }
 
 // The brake tripped at 264.9 s, and has taken 3 m/s from the speed since. The depth limit is
-// sqrt(1 + 1.4 * (14.711 - 2)) m/s, since A is 14.711 m from the station.
+// sqrt(1 + 1.4 * (14.712 - 2)) m/s, since A is 14.712 m from the station.
 test "the status during an emergency stop" {
   requests = ["start", "advance 200", "fault stuck_drive on", "load 9000", "advance 65.9"]
   expect answer(state_after(requests), :status)
     == `{"time_s":265.9,"state":"tripped","trip":"too_fast_to_stop","brake_released":false,`
-      + `"a":{"depth_m":1185.289,"stretch_m":0.000,"aboard_kg":0},`
-      + `"b":{"depth_m":14.768,"stretch_m":0.057,"aboard_kg":11870},"speed_mps":8.990,`
+      + `"a":{"depth_m":1185.288,"stretch_m":0.000,"aboard_kg":0},`
+      + `"b":{"depth_m":14.769,"stretch_m":0.057,"aboard_kg":11871},"speed_mps":8.990,`
       + `"depth_limit_mps":4.335,"heat_limit_mps":12.000,"motor_c":49.6,"motor_force_n":0,`
-      + `"imbalance_n":-24583,"counter_m":1185.372,"counter_error_m":0.082,`
+      + `"imbalance_n":-24593,"counter_m":1185.371,"counter_error_m":0.082,`
       + `"last_marker":{"depth_m":1100.000,"correction_m":-0.245},`
       + `"load_setting_kg":9000,"weighed_kg":11994,"faults":["stuck_drive"]}`
 }
@@ -82,21 +82,21 @@ test "the status during an emergency stop" {
 test "the reports after two emergency stops" {
   simulation = after_two_stops()
   expect answer(simulation, :production)
-    == `{"time_s":390.0,"delivered_t":23.981,`
-      + `"loaded_kg":36052,"aboard_kg":11946,"delivered_kg":23981,"spilled_kg":125,"cycles":2,`
+    == `{"time_s":390.0,"delivered_t":23.982,`
+      + `"loaded_kg":36052,"aboard_kg":11946,"delivered_kg":23982,"spilled_kg":124,"cycles":2,`
       + `"last_cycle_s":127.1,"mean_cycle_s":136.0,"trips":2}`
   expect answer(simulation, :cycles(0))
     == `{"total":2,"cycles":[`
       + `{"number":1,"bucket":"a","ended_s":190.3,"cycle_s":144.9,"wind_s":128.5,"delay_s":30.0,`
       + `"top_speed_mps":11.990,"weighed_kg":12146,"delivered_kg":12111,"spilled_kg":35},`
       + `{"number":2,"bucket":"b","ended_s":345.2,"cycle_s":127.1,"wind_s":112.1,"delay_s":27.8,`
-      + `"top_speed_mps":11.990,"weighed_kg":11912,"delivered_kg":11870,"spilled_kg":42}]}`
+      + `"top_speed_mps":11.990,"weighed_kg":11912,"delivered_kg":11871,"spilled_kg":41}]}`
   expect answer(simulation, :trips(0))
     == `{"total":2,"trips":[`
       + `{"number":1,"time_s":60.0,"cause":"operator",`
       + `"a_depth_m":832.830,"b_depth_m":367.975,"speed_mps":-11.990},`
       + `{"number":2,"time_s":302.2,"cause":"too_fast_to_stop",`
-      + `"a_depth_m":1174.946,"b_depth_m":25.120,"speed_mps":11.990}]}`
+      + `"a_depth_m":1174.945,"b_depth_m":25.121,"speed_mps":11.990}]}`
 }
 
 // ## The lists, against a plain model

@@ -112,9 +112,11 @@ pub fn keep_time(rate: Rate) {
   began = Clock.monotonic()
   var done = 0
   while tasks.sleep(tick_length / 2) is :woke {
-    due = (Clock.monotonic() - began) * rate / tick_length
+    due = ticks_in(Clock.monotonic() - began, rate)
     step: Step = min(due - done, max_step)
     shared_state.change(Shared, (state, _) => state.advance(step))
     done += step
   }
 }
+
+fn ticks_in(real_time: Duration, rate: Rate) -> Int { real_time * rate / tick_length }

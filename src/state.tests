@@ -41,3 +41,8 @@ test "a stop is logged once however often it's asked for, and counts as a delay"
   expect state.logbook.trips.page(0).map(((_, trip)) => (trip.cause, trip.at)) == [(:operator, 600)]
   expect state.cycles().map(cycle => cycle.delay) == [300 * second]
 }
+
+test "the clock is still running after four years at the highest rate" {
+  four_years = 24h * 1461
+  expect ticks_in(four_years + 1s, 10_000) - ticks_in(four_years, 10_000) == 10_000 * second
+}

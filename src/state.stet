@@ -119,4 +119,8 @@ pub fn keep_time(rate: Rate) {
   }
 }
 
-fn ticks_in(real_time: Duration, rate: Rate) -> Int { real_time * rate / tick_length }
+// `real_time * rate` may be too long for a Duration, which would clamp it.
+fn ticks_in(real_time: Duration, rate: Rate) -> Int {
+  real_time.micros().mul_div(rate, tick_length.micros(), :floor)
+    else panic("a tick takes over a microsecond at any rate")
+}

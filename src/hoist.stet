@@ -105,6 +105,11 @@ pub fn Hoist.obey(edit self, command: Command) fails Refusal {
     command is :reset and @drum.speed == 0 and @activity() is :idle
   }
 
+  // Only time moves the buckets or the ore, or cools the motor. So a command can't make the
+  // standstill that it needs.
+  claim @drum.position == old @drum.position and @drum.speed == old @drum.speed
+  claim @ore == old @ore and @motor == old @motor
+
   // An emergency stop is never refused.
   claim if command is :emergency_stop { succeeds and @drum.brake is :tripped(_) }
 

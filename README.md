@@ -77,7 +77,8 @@ These hold for any seed, commands and faults.
 
 **The brake**
 - It releases only while the motor is pulling against the imbalance, and harder than it.
-- It's never off while a bucket is too fast to stop in the remaining shaft, and no bucket ever goes past the top or the bottom of the shaft.
+- It's never off while a bucket is too fast to stop in the remaining shaft, which trips an emergency stop. Only an emergency stop applies it at over 2 cm/s.
+- No bucket ever goes past the top or the bottom of the shaft, or is stopped dead: the speed changes by less than 1 m/s in a tick.
 - An emergency stop slows the hoist at every tick until it's at rest. It keeps its cause until a `reset` at a standstill, which doesn't restart the hoist.
 - `estop` is never refused. A `reset` at a standstill clears a stop, unless the motor is overheated. No command but `advance` moves a bucket or any ore, and one that the hoist refuses changes nothing.
 - The motor is overheated from when it reaches 155 °C until it's down to 130 °C. The hoist is tripped for all of that time, whatever first stopped it.

@@ -57,6 +57,11 @@ pub type Drum {
   }
   claim every method except [turn] { @position == old @position }
 
+  // The brake can't go on at over 2 cm/s without latching a stop.
+  claim every method {
+    if @brake is :set { (old @speed).abs() <= meter_per_second * 2 / 100 }
+  }
+
 spec fn can_stop(rising_speed: Int, room: Int) -> Bool {
   rising_speed <= 0 or rising_speed * rising_speed <= 2 * brake_deceleration * room
 }
@@ -155,6 +160,12 @@ pub fn Drum.turn(edit self, force: Force, payloads: Payloads) {
   // No position or speed is ever out of range, so nothing but the brake has to stop a bucket.
   claim never panics
   claim @position == old @position + @speed
+  claim (@speed - old @speed).abs() <= worst_acceleration
+
+  // A bucket that's going too fast trips a stop, which says so.
+  claim if old @brake is :released and is_too_fast(@position, @speed) {
+    @brake == :tripped(:too_fast_to_stop)
+  }
 
   // An emergency stop slows the drum to a standstill, whatever the motor does.
   claim if old @brake is :tripped(_) {

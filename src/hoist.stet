@@ -159,6 +159,9 @@ fn Hoist.reset(edit self) {
 pub fn Hoist.tick(edit self) {
   claim if old @drum.brake is :set { @drum.position == old @drum.position }
 
+  // The buckets aren't kept inside the shaft by stopping them dead.
+  claim (@drum.speed - old @drum.speed).abs() < units.meter_per_second
+
   // A motor that has become too weak for the imbalance isn't left to hold it, on either side.
   claim if old @drum.brake is :released and @drum.brake is :released and @faults.has(:weak_motor) {
     -motor.weakened_force < (old self).imbalance() < motor.weakened_force

@@ -103,7 +103,7 @@ These are only tested.
 - **Which cause each failure trips for,** at what threshold, and that the hoist can then be put back to work.
 - **Which time counts as work, winding or delay,** and a cycle's top speed. Both lists are compared with a model that polls `status` at every tick.
 - **The other fields of the replies,** and the names of all of them. Whole replies are compared with samples.
-- **All that's around the simulation:** the options, that a seed repeats its run, the clock, reading requests, sending replies, and callers that act together. `server_full` isn't tested.
+- **All that's around the simulation:** the options, that a seed repeats its run, the clock, reading requests, sending replies, a full server, and callers that act together.
 
 It's checked at run time, and not proved, that numbers such as the totals and the temperature fit in 64 bits.
 

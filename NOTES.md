@@ -3,9 +3,9 @@
 ## Open questions
 SPEC.md is a brief, so these were decided without the owner.
 - **Does the office's software expect a particular protocol?** None is named. A request is a line of words, and a reply is a line of JSON.
-- **Should every caller be allowed to command?** There's no sign-in, so whoever can reach the port can. Listen on a trusted network.
+- **Should every caller be allowed to command?** There's no sign-in, so whoever can reach the port can. One caller can also hold every connection, and a new one's `estop` then gets `server_full`. Listen on a trusted network.
 - **Should the totals outlive a restart?** They don't. Each start is a new simulation, and the same seed repeats it.
-- **Should the hoist rest its motor, against a caller's orders, to avoid overheating?** It doesn't. A caller that sends `stop` as soon as the brake releases, and `start` as soon as it sets, keeps the motor holding a full load at a standstill. After about 40 minutes of that, or 26 with the largest load, a healthy hoist trips with `motor_overheated`. That's taken to be the caller's doing, and not the hoist tripping by itself (rule 6).
+- **Should the hoist rest its motor, against a caller's orders, to avoid overheating?** It doesn't. A caller that sends `stop` as soon as the brake releases, and `start` as soon as it sets, keeps the motor holding a full load at a standstill. After about 40 minutes of that, or 26 with the largest load, a healthy hoist trips with `motor_overheated`. After an hour's work it takes only 23 minutes, or 13. That's taken to be the caller's doing, and not the hoist tripping by itself (rule 6). The alternative is for `start` to wait, with the brake set, until a hot motor has cooled.
 - **Which ton?** The metric one, of 1,000 kg.
 - **Which hoist?** No sizes are given. This one lifts 12 tons from 1,200 m at up to 12 m/s.
 
@@ -34,4 +34,4 @@ SPEC.md is a brief, so these were decided without the owner.
 - A stuck or runaway drive ignores `stop`, but not `estop`.
 - A cycle is one load's journey, from when its bucket is ready to leave the station until its partner is. Time spent idle or tripped is in `delay_s`, and not in `cycle_s` or the mean. `wind_s` is the time with the brake off.
 - The latest 100,000 cycles and 100,000 stops can be listed. The totals cover all of them.
-- A connection is closed after 10 minutes of silence, or if a line takes 30 s to arrive. A blank line is an unknown request. The hoist carries on when its caller leaves.
+- A connection is closed after 10 minutes of silence, or if a line takes 30 s to arrive. A blank line is an unknown request, and so is one with too few or too many words. A connection that begins as HTTP or TLS is closed with no reply. The hoist carries on when its caller leaves.

@@ -157,7 +157,7 @@ test "a warm hoist keeps to its limits when it's stopped and started every few s
   }
 }
 
-// This is the one known way to trip a healthy hoist without `estop`. NOTES.md asks about it.
+// This is the one known way to trip a healthy hoist without `estop`. Rule 6 in NOTES.md allows it.
 test "stopping each time that the brake releases keeps the motor straining until it overheats" {
   var hoist = lifted_to(1190 * meter)
   while hoist.activity() is not :tripped and hoist.now < 60 * minute {

@@ -10,6 +10,7 @@ import ./motor { Motor }
 import ./ore { Bucket, Ore }
 import ./ropes
 import ./shaft
+import ./stocks { Stocks }
 import ./units { second }
 
 const proving_ramp = 100_000 / second
@@ -36,12 +37,13 @@ pub type Hoist {
   pub readonly counter: Counter = Counter(shaft.station_depth),
   pub readonly motor: Motor = Motor(),
   pub readonly ore: Ore = Ore(),
+  pub readonly stocks: Stocks = Stocks(),
   pub readonly load_setting: LoadSetting = landings.default_load,
   pub readonly faults: List<Fault> = [],
   pub readonly stage: Stage = :weighing,
   pub readonly next_to_load: Bucket = :a,
   pub readonly weighed: Size = 0,  // the weight of this cycle's load
-  flask: Size = 0,                 // the part of it that hasn't been poured
+  pub readonly flask: Size = 0,    // the part of it that hasn't been poured
   drift: Int = 0,
   proving_time: Int = 0,
   is_started: Bool = false,
@@ -57,6 +59,11 @@ pub type Hoist {
   }
   // A bucket descends empty, so no ore is carried over from one load to the next.
   claim @ore.aboard.get(@next_to_load) <= @poured()
+
+  // Every kilogram fed is in the pocket, in the flask or loaded, and every kilogram delivered is in
+  // the bin or drawn.
+  claim @stocks.fed == @stocks.pocket + @flask + @ore.loaded
+  claim @ore.delivered == @stocks.bin + @stocks.drawn
 
   // The brake releases only while the motor is really holding what's on the ropes.
   claim every method {
@@ -188,6 +195,7 @@ pub fn Hoist.tick(edit self) {
   }
 
   if @motor.is_overheated { @drum.trip(:motor_overheated) }
+  @stocks.feed_and_draw()
 }
 
 fn Hoist.run_motor(edit self) {
@@ -229,6 +237,8 @@ fn Hoist.weigh(edit self) {
 
   @weighed = landings.weigh_load(@load_setting, edit @rng)
   if @faults.has(:sticky_gate) { @weighed += @weighed / 4 }
+  @weighed = min(@weighed, @stocks.pocket)
+  @stocks.take_from_pocket(@weighed)
   @flask = @weighed
   @drift = @rng.between(-counter.max_healthy_drift, counter.max_healthy_drift)
   @stage = :winding
@@ -260,7 +270,10 @@ fn Hoist.wind(edit self) {
 fn Hoist.load_and_tip(edit self) {
   proved require @stage is :loading
 
+  delivered_before = @ore.delivered
   landings.transfer(edit @ore, edit @flask, @next_to_load, @drum.position, edit @rng)
+  @stocks.add_to_bin(@ore.delivered - delivered_before)
+
   upper = @next_to_load.partner()
   if @flask == 0 and @ore.aboard.get(upper) == 0 {
     @next_to_load = upper

@@ -281,6 +281,13 @@ test "a counter that slips after the last marker stops the bucket low, and ore m
   expect hoist.ore.spilled > 5000
 }
 
+test "ore that's tipped away from the dump doesn't reach the bin" {
+  var hoist = lifted_to(9 * meter)
+  hoist.counter = Counter(hoist.drum.position - 3 * meter)
+  hoist.run_until(now => now.next_to_load is :a)
+  expect (hoist.ore.aboard.a, hoist.stocks.bin, hoist.stocks.drawn) == (0, 0, 0)
+}
+
 test "whatever callers do, the hoist can be repaired and put back to work" (
   seed: Int,
   steps: [(Command, Pause, Bool)],

@@ -31,6 +31,9 @@ test "the example in README.md gives the replies that it shows" {
       == `{"time_s":200.0,"delivered_t":12.111,"loaded_kg":24058,"aboard_kg":11871,`
         + `"delivered_kg":12111,"spilled_kg":76,"cycles":1,"last_cycle_s":137.6,`
         + `"mean_cycle_s":137.6,"trips":0}`
+    expect send("office", "stocks")
+      == `{"time_s":200.0,"fed_kg":236052,"pocket_kg":200000,`
+        + `"flask_kg":11994,"bin_kg":0,"drawn_kg":12111}`
     expect send("office", "fault stuck_drive on") == `{"ok":true,"time_s":200.0}`
     expect send("office", "advance 100") == `{"ok":true,"time_s":300.0}`
     expect send("office", "trips")

@@ -7,7 +7,14 @@ import ./state { Step }
 import ./units { Meters, Seconds, millimeter }
 
 pub type Request = query(Query) | command(Command) | advance(Step)
-pub type Query = status | production | limit(depth: Int) | cycles(after: Size) | trips(after: Size)
+
+pub type Query =
+  | status
+  | production
+  | stocks
+  | limit(depth: Int)
+  | cycles(after: Size)
+  | trips(after: Size)
 
 pub type BadRequest = unknown_request | bad_argument
 
@@ -16,6 +23,7 @@ pub fn parse(line: [u8]) -> Request {
   match text.words().list() {
     ["status"] => :query(:status)
     ["production"] => :query(:production)
+    ["stocks"] => :query(:stocks)
     ["limit", depth] => :query(:limit(parse_depth(depth) else fail BadRequest.bad_argument))
     ["cycles"] => :query(:cycles(0))
     ["cycles", after] => :query(:cycles(parse_number(after) else fail BadRequest.bad_argument))

@@ -54,6 +54,15 @@ data Production {
 
 Production is Json { writes_null = true }
 
+data StockReport is Json {
+  time_s: Seconds,
+  fed_kg: Int,
+  pocket_kg: Int,
+  flask_kg: Int,
+  bin_kg: Int,
+  drawn_kg: Int,
+}
+
 data CyclePage is Json { total: Int, cycles: List<CycleReport> }
 
 data CycleReport {
@@ -93,12 +102,14 @@ pub fn answer(state: State, query: Query) -> Text {
   // What's proved of these reports is also true of the JSON that's sent.
   claim if query is :status { json.spells(result, status(state.hoist)) }
   claim if query is :production { json.spells(result, production(state)) }
+  claim if query is :stocks { json.spells(result, stock_report(state.hoist)) }
   claim if query is :cycles(after) { json.spells(result, cycle_page(state.logbook.cycles, after)) }
   claim if query is :trips(after) { json.spells(result, trip_page(state.logbook.trips, after)) }
 
   match query {
     :status => json.encode(status(state.hoist))
     :production => json.encode(production(state))
+    :stocks => json.encode(stock_report(state.hoist))
     :limit(depth) => json.encode(limit(depth))
     :cycles(after) => json.encode(cycle_page(state.logbook.cycles, after))
     :trips(after) => json.encode(trip_page(state.logbook.trips, after))
@@ -171,6 +182,26 @@ fn production(state: State) -> Production {
     last_cycle_s: state.logbook.cycles.latest().map(cycle => seconds(cycle.working_time)),
     mean_cycle_s: state.logbook.mean_cycle_time().map(seconds),
     trips: state.logbook.trips.total,
+  }
+}
+
+fn stock_report(hoist: Hoist) -> StockReport {
+  // The figures that the office gets agree with those in `production`, and are possible.
+  claim result.fed_kg == result.pocket_kg + result.flask_kg + hoist.ore.loaded
+  claim hoist.ore.delivered == result.bin_kg + result.drawn_kg
+  claim 0 <= result.pocket_kg <= 200_000 and 0 <= result.bin_kg <= 300_000
+
+  // They're the simulation's own.
+  claim result.pocket_kg == hoist.stocks.pocket and result.bin_kg == hoist.stocks.bin
+  claim result.flask_kg == hoist.flask
+
+  StockReport {
+    time_s: seconds(hoist.now),
+    fed_kg: hoist.stocks.fed,
+    pocket_kg: hoist.stocks.pocket,
+    flask_kg: hoist.flask,
+    bin_kg: hoist.stocks.bin,
+    drawn_kg: hoist.stocks.drawn,
   }
 }
 

@@ -5,6 +5,7 @@ import ./counter { Counter }
 import ./drive
 import ./drum { Drum }
 import ./faults { Fault }
+import ./flow { Flow, TonsPerHour }
 import ./landings { LoadSetting }
 import ./motor { Motor }
 import ./ore { Bucket, Ore }
@@ -22,6 +23,7 @@ pub type Command =
   | emergency_stop
   | reset
   | set_load(LoadSetting)
+  | set_feed(TonsPerHour?)
   | set_fault(fault: Fault, is_on: Bool)
 
 pub type Refusal = tripped | still_moving | motor_too_hot
@@ -29,7 +31,15 @@ pub type Refusal = tripped | still_moving | motor_too_hot
 // How far the cycle has got. It's kept through any stop, so that `start` carries on from there.
 pub type Stage = weighing | winding | loading
 
-pub type Activity = idle | weighing | proving | winding | loading | stopping | tripped
+pub type Activity =
+  | idle
+  | waiting_for_ore
+  | weighing
+  | proving
+  | winding
+  | loading
+  | stopping
+  | tripped
 
 pub type Hoist {
   pub readonly now: Int = 0,
@@ -38,6 +48,7 @@ pub type Hoist {
   pub readonly motor: Motor = Motor(),
   pub readonly ore: Ore = Ore(),
   pub readonly stocks: Stocks = Stocks(),
+  pub readonly feed: Flow = Flow(),
   pub readonly load_setting: LoadSetting = landings.default_load,
   pub readonly faults: List<Fault> = [],
   pub readonly stage: Stage = :weighing,
@@ -91,7 +102,12 @@ pub fn Hoist.depth_limit(self) -> Int {
   min(shaft.speed_limit(@depth(:a)), shaft.speed_limit(@depth(:b)))
 }
 
-pub fn Hoist.activity(self) -> Activity { activity_for(@drum.brake, @is_started, @stage) }
+pub fn Hoist.activity(self) -> Activity {
+  activity = activity_for(@drum.brake, @is_started, @stage)
+  if activity is not :weighing { return activity }
+  if @stocks.pocket < @load_setting { return :waiting_for_ore }
+  :weighing
+}
 
 table activity_for(brake: drum.Brake, is_started: Bool, stage: Stage) -> Activity {
   :tripped(_) | _     | _         => :tripped
@@ -115,7 +131,7 @@ pub fn Hoist.obey(edit self, command: Command) fails Refusal {
   // Only time moves the buckets or the ore, or cools the motor. So a command can't make the
   // standstill that it needs.
   claim @drum.position == old @drum.position and @drum.speed == old @drum.speed
-  claim @ore == old @ore and @motor == old @motor
+  claim @ore == old @ore and @stocks == old @stocks and @motor == old @motor
 
   // An emergency stop is never refused.
   claim if command is :emergency_stop { succeeds and @drum.brake is :tripped(_) }
@@ -143,6 +159,7 @@ pub fn Hoist.obey(edit self, command: Command) fails Refusal {
     :emergency_stop => @drum.trip(:operator)
     :reset => @reset()
     :set_load(kg) => @load_setting = kg
+    :set_feed(rate) => @feed.rate = rate
     :set_fault(fault, true) => _ = @faults.push_unique(fault)
     :set_fault(fault, false) => @faults.retain(other => other != fault)
   }
@@ -187,7 +204,7 @@ pub fn Hoist.tick(edit self) {
   @proving_time = if @activity() is :proving { @proving_time + 1 } else { 0 }
   @run_motor()
   match @activity() {
-    :idle => {}
+    :idle | :waiting_for_ore => {}
     :weighing => @weigh()
     :proving => @prove_torque()
     :winding | :stopping | :tripped => @wind()
@@ -195,7 +212,7 @@ pub fn Hoist.tick(edit self) {
   }
 
   if @motor.is_overheated { @drum.trip(:motor_overheated) }
-  @stocks.feed_and_draw()
+  @stocks.feed_and_draw(edit @feed)
 }
 
 fn Hoist.run_motor(edit self) {
@@ -203,7 +220,7 @@ fn Hoist.run_motor(edit self) {
   if @drum.brake is :released and strength <= @imbalance().abs() { @drum.trip(:torque_lost) }
 
   demand = match @activity() {
-    :idle | :weighing | :loading | :tripped => 0
+    :idle | :waiting_for_ore | :weighing | :loading | :tripped => 0
     :proving => @proving_demand()
     :winding => @drive_demand(
       drive.speed_demand(@counter.position, @target(), @drum.speed, @motor.speed_limit())

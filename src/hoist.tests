@@ -326,7 +326,7 @@ fn Hoist.repair_and_deliver(edit self) {
   @obey(:emergency_stop)
   for fault in Fault.all { @obey(:set_fault(fault, false)) }
   @run_until(now => now.drum.speed == 0 and now.motor.temperature <= 130 * degree)
-  for command in [Command.reset, :set_load(12_000), :start] { @obey(command) }
+  for command in [Command.reset, :set_load(12_000), :set_feed(none), :start] { @obey(command) }
   delivered = @ore.delivered
   @run_for(20 * minute)
   expect @drum.trip_cause() is none

@@ -32,7 +32,7 @@ test "the example in README.md gives the replies that it shows" {
         + `"delivered_kg":12111,"spilled_kg":76,"cycles":1,"last_cycle_s":137.6,`
         + `"mean_cycle_s":137.6,"trips":0}`
     expect send("office", "stocks")
-      == `{"time_s":200.0,"fed_kg":236052,"pocket_kg":200000,`
+      == `{"time_s":200.0,"feed_tph":null,"fed_kg":236052,"pocket_kg":200000,`
         + `"flask_kg":11994,"bin_kg":0,"drawn_kg":12111}`
     expect send("office", "fault stuck_drive on") == `{"ok":true,"time_s":200.0}`
     expect send("office", "advance 100") == `{"ok":true,"time_s":300.0}`
@@ -242,5 +242,67 @@ test "a shutdown doesn't wait for an idle caller" {
     expect since.exit_codes() == [0]
     elapsed_ms = checkpoint().at - since.at
     expect elapsed_ms < 1000
+  })
+}
+
+// ## Waiting for ore and for room
+
+fn hoist_state() -> Text { ask("status").at("state").text() }
+
+fn stock(field: Str) -> Int { ask("stocks").at(field).int() }
+
+fn run_out_of_ore() { command(["feed 0", "start", "advance 3600"]) }
+
+test "without feed, the loaded bucket waits with the brake set and the motor off and cooling" {
+  with_server(() => {
+    run_out_of_ore()
+    status = ask("status")
+    expect status.at("state").text() == "waiting_for_ore"
+    expect not status.at("brake_released").bool()
+    expect status.at("motor_force_n").int() == 0
+    expect ask("production").at("cycles").int() == 15
+    expect ask("production").at("aboard_kg").int() == 11_787
+    expect (stock("pocket_kg"), stock("flask_kg")) == (7934, 0)
+
+    command(["advance 60"])
+    expect ask("status").at("motor_c").float() < status.at("motor_c").float()
+  })
+}
+
+test "the hoist carries on by itself once the pocket has exactly the load setting" {
+  with_server(() => {
+    run_out_of_ore()
+    command(["feed 36", "advance 406.5"])
+    expect (hoist_state(), stock("pocket_kg")) == ("waiting_for_ore", 11_999)
+    command(["advance 0.1"])
+    expect hoist_state() == "weighing"
+    command(["advance 0.1"])
+    expect (hoist_state(), stock("flask_kg"), stock("pocket_kg")) == ("proving", 11_950, 51)
+  })
+}
+
+test "a smaller setting ends a wait at once, and even a sticky gate gets only what's there" {
+  with_server(() => {
+    run_out_of_ore()
+    command(["fault sticky_gate on", "load 7935"])
+    expect hoist_state() == "waiting_for_ore"
+    command(["load 7934"])
+    expect hoist_state() == "weighing"
+    command(["advance 0.1"])
+    expect (hoist_state(), stock("pocket_kg")) == ("proving", 0)
+    expect ask("status").at("weighed_kg").int() == 7934
+  })
+}
+
+test "ore flows while the hoist is tripped, and doesn't restart it" {
+  with_server(() => {
+    run_out_of_ore()
+    command(["estop"])
+    expect send("driver", "feed unlimited") == `{"ok":true,"time_s":3600.0}`
+    expect stock("pocket_kg") == 7934
+    command(["advance 10"])
+    expect (hoist_state(), stock("pocket_kg"), stock("fed_kg")) == ("tripped", 200_000, 392_066)
+    command(["reset", "advance 5"])
+    expect hoist_state() == "idle"
   })
 }

@@ -1,5 +1,6 @@
 // Reads a line as a request. README.md describes the protocol.
 import ./faults { Fault }
+import ./flow { TonsPerHour }
 import ./hoist { Command }
 import ./landings { LoadSetting }
 import ./shaft
@@ -34,6 +35,7 @@ pub fn parse(line: [u8]) -> Request {
     ["estop"] => :command(:emergency_stop)
     ["reset"] => :command(:reset)
     ["load", kg] => :command(:set_load(parse_load(kg) else fail BadRequest.bad_argument))
+    ["feed", rate] => :command(:set_feed(parse_rate(rate)))
     ["fault", name, switch] => :command(parse_fault(name, switch) else fail BadRequest.bad_argument)
     ["advance", seconds] => :advance(parse_step(seconds) else fail BadRequest.bad_argument)
     else => fail BadRequest.unknown_request
@@ -49,6 +51,12 @@ fn parse_depth(word: Str) -> Int? {
 fn parse_number(word: Str) -> Size? { Size.of(try word.to_int()) }
 
 fn parse_load(word: Str) -> LoadSetting? { LoadSetting.of(try word.to_int()) }
+
+fn parse_rate(word: Str) -> TonsPerHour? {
+  if word == "unlimited" { return none }
+  number = word.to_int() else fail BadRequest.bad_argument
+  TonsPerHour.of(number) else fail BadRequest.bad_argument
+}
 
 fn parse_fault(name: Str, switch: Str) -> Command? {
   if switch is not "on" | "off" { return none }

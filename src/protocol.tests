@@ -16,6 +16,13 @@ test "a load has to fit in a bucket" {
   expect parse("load {each("0", "-5", "14001", "12.5")}") fails :bad_argument
 }
 
+test "a rate is whole tons an hour up to 1000, or unlimited" {
+  expect parse("feed 0") == :command(:set_feed(0))
+  expect parse("feed 1000") == :command(:set_feed(1000))
+  expect parse("feed unlimited") == :command(:set_feed(none))
+  expect parse("feed {each("1001", "-1", "2.5", "lots", "Unlimited", "null")}") fails :bad_argument
+}
+
 test "time advances by whole ticks, up to an hour" {
   expect parse("advance 0.1") == :advance(1)
   expect parse("advance 3600") == :advance(36_000)

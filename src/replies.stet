@@ -1,6 +1,7 @@
 // What callers are told. Each reply is one line of JSON, and a field's name ends with its unit.
 import json { Json }
 import ./drum { Cause }
+import ./flow { TonsPerHour }
 import ./history { History }
 import ./hoist { Hoist }
 import ./logbook { Cycle, Trip }
@@ -54,14 +55,17 @@ data Production {
 
 Production is Json { writes_null = true }
 
-data StockReport is Json {
+data StockReport {
   time_s: Seconds,
+  feed_tph: TonsPerHour?,
   fed_kg: Int,
   pocket_kg: Int,
   flask_kg: Int,
   bin_kg: Int,
   drawn_kg: Int,
 }
+
+StockReport is Json { writes_null = true }
 
 data CyclePage is Json { total: Int, cycles: List<CycleReport> }
 
@@ -197,6 +201,7 @@ fn stock_report(hoist: Hoist) -> StockReport {
 
   StockReport {
     time_s: seconds(hoist.now),
+    feed_tph: hoist.feed.rate,
     fed_kg: hoist.stocks.fed,
     pocket_kg: hoist.stocks.pocket,
     flask_kg: hoist.flask,

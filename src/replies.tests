@@ -122,7 +122,7 @@ fn Office.poll(edit self, now: Status) {
   }
 
   if edit @current is some(cycle) { cycle.follow(@last, now) }
-  if @last.state == "loading" and now.state == "weighing" {
+  if @last.state == "loading" and now.state is "weighing" | "waiting_for_ore" {
     if @current is some(finished) { @cycles.push(finished) }
     @current = cycle_leaving(now, number: @cycles.size + 1)
   }

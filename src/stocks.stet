@@ -1,5 +1,6 @@
 // The ore pocket at the station, which the mine fills, and the bin at the dump, which the mill
 // empties.
+import ./flow { Flow }
 
 pub const pocket_capacity = 200_000
 pub const bin_capacity = 300_000
@@ -32,8 +33,8 @@ pub fn Stocks.add_to_bin(edit self, kg: Int) {
 }
 
 // For one tick, the mine feeds the pocket and the mill draws from the bin.
-pub fn Stocks.feed_and_draw(edit self) {
-  fed = pocket_capacity - @pocket
+pub fn Stocks.feed_and_draw(edit self, edit feed: Flow) {
+  fed = feed.tick(most: pocket_capacity - @pocket)
   @pocket += fed
   @fed += fed
 

@@ -24,6 +24,7 @@ pub type Command =
   | reset
   | set_load(LoadSetting)
   | set_feed(TonsPerHour?)
+  | set_draw(TonsPerHour?)
   | set_fault(fault: Fault, is_on: Bool)
 
 pub type Refusal = tripped | still_moving | motor_too_hot
@@ -33,6 +34,7 @@ pub type Stage = weighing | winding | loading
 
 pub type Activity =
   | idle
+  | waiting_for_room
   | waiting_for_ore
   | weighing
   | proving
@@ -49,6 +51,7 @@ pub type Hoist {
   pub readonly ore: Ore = Ore(),
   pub readonly stocks: Stocks = Stocks(),
   pub readonly feed: Flow = Flow(),
+  pub readonly draw: Flow = Flow(),
   pub readonly load_setting: LoadSetting = landings.default_load,
   pub readonly faults: List<Fault> = [],
   pub readonly stage: Stage = :weighing,
@@ -75,6 +78,10 @@ pub type Hoist {
   // the bin or drawn.
   claim @stocks.fed == @stocks.pocket + @flask + @ore.loaded
   claim @ore.delivered == @stocks.bin + @stocks.drawn
+  // Once a load is on its way, the bin has room for all of it.
+  claim if @stage is not :weighing {
+    @ore.aboard.get(@next_to_load.partner()) <= @stocks.room_in_bin()
+  }
 
   // The brake releases only while the motor is really holding what's on the ropes.
   claim every method {
@@ -105,6 +112,7 @@ pub fn Hoist.depth_limit(self) -> Int {
 pub fn Hoist.activity(self) -> Activity {
   activity = activity_for(@drum.brake, @is_started, @stage)
   if activity is not :weighing { return activity }
+  if @stocks.room_in_bin() < @ore.aboard.get(@next_to_load.partner()) { return :waiting_for_room }
   if @stocks.pocket < @load_setting { return :waiting_for_ore }
   :weighing
 }
@@ -160,6 +168,7 @@ pub fn Hoist.obey(edit self, command: Command) fails Refusal {
     :reset => @reset()
     :set_load(kg) => @load_setting = kg
     :set_feed(rate) => @feed.rate = rate
+    :set_draw(rate) => @draw.rate = rate
     :set_fault(fault, true) => _ = @faults.push_unique(fault)
     :set_fault(fault, false) => @faults.retain(other => other != fault)
   }
@@ -204,7 +213,7 @@ pub fn Hoist.tick(edit self) {
   @proving_time = if @activity() is :proving { @proving_time + 1 } else { 0 }
   @run_motor()
   match @activity() {
-    :idle | :waiting_for_ore => {}
+    :idle | :waiting_for_room | :waiting_for_ore => {}
     :weighing => @weigh()
     :proving => @prove_torque()
     :winding | :stopping | :tripped => @wind()
@@ -212,7 +221,7 @@ pub fn Hoist.tick(edit self) {
   }
 
   if @motor.is_overheated { @drum.trip(:motor_overheated) }
-  @stocks.feed_and_draw(edit @feed)
+  @stocks.feed_and_draw(edit @feed, edit @draw)
 }
 
 fn Hoist.run_motor(edit self) {
@@ -220,7 +229,7 @@ fn Hoist.run_motor(edit self) {
   if @drum.brake is :released and strength <= @imbalance().abs() { @drum.trip(:torque_lost) }
 
   demand = match @activity() {
-    :idle | :waiting_for_ore | :weighing | :loading | :tripped => 0
+    :idle | :waiting_for_room | :waiting_for_ore | :weighing | :loading | :tripped => 0
     :proving => @proving_demand()
     :winding => @drive_demand(
       drive.speed_demand(@counter.position, @target(), @drum.speed, @motor.speed_limit())

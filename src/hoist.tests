@@ -169,6 +169,59 @@ test "stopping each time that the brake releases keeps the motor straining until
   expect hoist.now > 30 * minute
 }
 
+// ## Waiting
+
+// A command that holds the hoist up, the wait that follows, and the command that ends it.
+const hold_ups: List<(Command, Activity, Command)> = [
+  (:set_feed(0), :waiting_for_ore, :set_feed(none)),
+  (:set_draw(0), :waiting_for_room, :set_draw(none)),
+]
+
+test "a waiting hoist that's stopped stays so when ore or room comes" {
+  (cause, wait, cure) = each(hold_ups)
+  (stop, stopped) = each((Command.stop, Activity.idle), (Command.emergency_stop, Activity.tripped))
+  var hoist = Hoist(1)
+  for command in [cause, :start] { hoist.obey(command) }
+  hoist.run_until(now => now.activity() == wait)
+  hoist.obey(stop)
+  expect hoist.activity() == stopped
+
+  hoist.obey(cure)
+  hoist.run_for(minute)
+  expect (hoist.activity(), hoist.flask) == (stopped, 0)
+  for command in [Command.reset, :start] { hoist.obey(command) }
+  expect hoist.activity() == :weighing
+}
+
+test "a wait changes neither the loads that a seed chooses nor what's spilled" {
+  (cause, wait, cure) = each(hold_ups)
+  var free = Hoist(each(1, 2))
+  free.obey(:start)
+  var held = copy free
+  held.obey(cause)
+  held.run_until(now => now.activity() == wait)
+  held.run_for(10 * minute)
+  held.obey(cure)
+
+  held.run_until(now => now.activity() is :weighing and now.ore.loaded > 350_000)
+  free.run_until(now => now.activity() is :weighing and now.ore.loaded > 350_000)
+  expect (held.ore, held.weighed) == (free.ore, free.weighed)
+}
+
+test "a hoist that's held up in every cycle keeps to its limits, and to the slower rate" {
+  (feed, draw) = each((100, 150), (150, 100), (100, 100))
+  var hoist = Hoist(3), delivered_early = 0
+  for command in [Command.set_feed(feed), :set_draw(draw), :start] { hoist.obey(command) }
+  while hoist.now < 360 * minute {
+    hoist.tick()
+    expect hoist.is_within_limits()
+    if hoist.now == 180 * minute { delivered_early = hoist.ore.delivered }
+  }
+
+  // In the last three hours that's 300 tons, give or take a load.
+  expect (hoist.ore.delivered - delivered_early - 300_000).abs() <= 12_000
+}
+
 // ## Faults
 
 // A fault, the rising bucket's depth in meters when it begins, and the stop that it causes.
@@ -326,7 +379,8 @@ fn Hoist.repair_and_deliver(edit self) {
   @obey(:emergency_stop)
   for fault in Fault.all { @obey(:set_fault(fault, false)) }
   @run_until(now => now.drum.speed == 0 and now.motor.temperature <= 130 * degree)
-  for command in [Command.reset, :set_load(12_000), :set_feed(none), :start] { @obey(command) }
+  for command in [Command.set_feed(none), :set_draw(none)] { @obey(command) }
+  for command in [Command.reset, :set_load(12_000), :start] { @obey(command) }
   delivered = @ore.delivered
   @run_for(20 * minute)
   expect @drum.trip_cause() is none

@@ -32,7 +32,7 @@ test "the example in README.md gives the replies that it shows" {
         + `"delivered_kg":12111,"spilled_kg":76,"cycles":1,"last_cycle_s":137.6,`
         + `"mean_cycle_s":137.6,"trips":0}`
     expect send("office", "stocks")
-      == `{"time_s":200.0,"feed_tph":null,"fed_kg":236052,"pocket_kg":200000,`
+      == `{"time_s":200.0,"feed_tph":null,"draw_tph":null,"fed_kg":236052,"pocket_kg":200000,`
         + `"flask_kg":11994,"bin_kg":0,"drawn_kg":12111}`
     expect send("office", "fault stuck_drive on") == `{"ok":true,"time_s":200.0}`
     expect send("office", "advance 100") == `{"ok":true,"time_s":300.0}`
@@ -253,6 +253,21 @@ fn stock(field: Str) -> Int { ask("stocks").at(field).int() }
 
 fn run_out_of_ore() { command(["feed 0", "start", "advance 3600"]) }
 
+test "a bad rate changes nothing, and a good one changes only the rate" {
+  with_server(() => {
+    command(["start", "advance 200"])
+    before = send("office", "stocks")
+    for request in ["feed 1001", "feed -1", "draw 2.5", "draw lots"] {
+      expect send("driver", request) == `{"error":"bad_argument"}`
+      expect send("office", "stocks") == before
+    }
+
+    command(["feed 1000", "draw 0"])
+    expect send("office", "stocks")
+      == before.replace(`"feed_tph":null,"draw_tph":null`, `"feed_tph":1000,"draw_tph":0`)
+  })
+}
+
 test "without feed, the loaded bucket waits with the brake set and the motor off and cooling" {
   with_server(() => {
     run_out_of_ore()
@@ -304,5 +319,33 @@ test "ore flows while the hoist is tripped, and doesn't restart it" {
     expect (hoist_state(), stock("pocket_kg"), stock("fed_kg")) == ("tripped", 200_000, 392_066)
     command(["reset", "advance 5"])
     expect hoist_state() == "idle"
+  })
+}
+
+test "the loaded bucket waits until the bin has exactly the room for what's aboard" {
+  with_server(() => {
+    command(["draw 0", "start", "advance 3600"])
+    expect (hoist_state(), stock("bin_kg")) == ("waiting_for_room", 288_482)
+    expect ask("production").at("aboard_kg").int() == 12_145
+    command(["draw 1", "advance 3.5"])
+    expect stock("bin_kg") == 288_482
+    command(["advance 0.1"])
+    expect stock("bin_kg") == 288_481
+    command(["draw 36", "advance 62.5"])
+    expect hoist_state() == "waiting_for_room"
+    command(["advance 0.1"])
+    expect (hoist_state(), stock("bin_kg")) == ("weighing", 287_855)
+    command(["advance 200"])
+    expect (hoist_state(), stock("bin_kg")) == ("waiting_for_room", 298_000)
+  })
+}
+
+test "when both are short, the hoist is waiting for room" {
+  with_server(() => {
+    command(["draw 0", "start", "advance 1000", "feed 0", "advance 2600"])
+    expect (stock("pocket_kg"), stock("bin_kg")) == (6670, 288_482)
+    expect hoist_state() == "waiting_for_room"
+    command(["draw unlimited", "advance 0.1"])
+    expect (hoist_state(), stock("bin_kg"), stock("drawn_kg")) == ("waiting_for_ore", 0, 288_482)
   })
 }

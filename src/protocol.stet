@@ -36,6 +36,7 @@ pub fn parse(line: [u8]) -> Request {
     ["reset"] => :command(:reset)
     ["load", kg] => :command(:set_load(parse_load(kg) else fail BadRequest.bad_argument))
     ["feed", rate] => :command(:set_feed(parse_rate(rate)))
+    ["draw", rate] => :command(:set_draw(parse_rate(rate)))
     ["fault", name, switch] => :command(parse_fault(name, switch) else fail BadRequest.bad_argument)
     ["advance", seconds] => :advance(parse_step(seconds) else fail BadRequest.bad_argument)
     else => fail BadRequest.unknown_request

@@ -20,7 +20,10 @@ test "a rate is whole tons an hour up to 1000, or unlimited" {
   expect parse("feed 0") == :command(:set_feed(0))
   expect parse("feed 1000") == :command(:set_feed(1000))
   expect parse("feed unlimited") == :command(:set_feed(none))
-  expect parse("feed {each("1001", "-1", "2.5", "lots", "Unlimited", "null")}") fails :bad_argument
+  expect parse("draw 36") == :command(:set_draw(36))
+  expect parse("draw unlimited") == :command(:set_draw(none))
+  rate = each("1001", "-1", "2.5", "lots", "Unlimited", "null")
+  expect parse("{each("feed", "draw")} {rate}") fails :bad_argument
 }
 
 test "time advances by whole ticks, up to an hour" {

@@ -58,6 +58,7 @@ Production is Json { writes_null = true }
 data StockReport {
   time_s: Seconds,
   feed_tph: TonsPerHour?,
+  draw_tph: TonsPerHour?,
   fed_kg: Int,
   pocket_kg: Int,
   flask_kg: Int,
@@ -202,6 +203,7 @@ fn stock_report(hoist: Hoist) -> StockReport {
   StockReport {
     time_s: seconds(hoist.now),
     feed_tph: hoist.feed.rate,
+    draw_tph: hoist.draw.rate,
     fed_kg: hoist.stocks.fed,
     pocket_kg: hoist.stocks.pocket,
     flask_kg: hoist.flask,

@@ -122,7 +122,7 @@ fn Office.poll(edit self, now: Status) {
   }
 
   if edit @current is some(cycle) { cycle.follow(@last, now) }
-  if @last.state == "loading" and now.state is "weighing" | "waiting_for_ore" {
+  if @last.state == "loading" and now.state is "weighing" | "waiting_for_ore" | "waiting_for_room" {
     if @current is some(finished) { @cycles.push(finished) }
     @current = cycle_leaving(now, number: @cycles.size + 1)
   }

@@ -33,12 +33,12 @@ pub fn Stocks.add_to_bin(edit self, kg: Int) {
 }
 
 // For one tick, the mine feeds the pocket and the mill draws from the bin.
-pub fn Stocks.feed_and_draw(edit self, edit feed: Flow) {
+pub fn Stocks.feed_and_draw(edit self, edit feed: Flow, edit draw: Flow) {
   fed = feed.tick(most: pocket_capacity - @pocket)
   @pocket += fed
   @fed += fed
 
-  drawn = @bin
+  drawn = draw.tick(most: @bin)
   @bin -= drawn
   @drawn += drawn
 }

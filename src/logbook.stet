@@ -14,7 +14,9 @@ pub data Cycle {
   delivered: Int = 0,
   working_time: Int = 0,
   winding_time: Int = 0,  // the part of the working time in which the brake was off
-  delay: Int = 0,         // time spent idle or tripped
+  delay: Int = 0,         // time spent waiting, idle or tripped
+  waiting_for_ore: Int = 0,
+  waiting_for_room: Int = 0,
   top_speed: Int = 0,
 }
 
@@ -23,7 +25,10 @@ pub spec fn Cycle.duration(self) -> Int { @working_time + @delay }
 pub spec fn Cycle.began_at(self) -> Int { @ended_at - @duration() }
 
 spec fn Cycle.has_possible_times(self) -> Bool {
-  0 <= @winding_time <= @working_time and @delay >= 0
+  0 <= @winding_time <= @working_time
+    and @waiting_for_ore >= 0
+    and @waiting_for_room >= 0
+    and @waiting_for_ore + @waiting_for_room <= @delay
 }
 
 // How things stood when the brake tripped.
@@ -82,7 +87,14 @@ pub fn Logbook.time_cycle(edit self, before: Hoist, after: Hoist) {
 }
 
 fn Cycle.add_tick(edit self, before: Hoist, after: Hoist) {
-  if before.activity() is :idle | :tripped { @delay += 1 } else { @working_time += 1 }
+  activity = before.activity()
+  match activity {
+    :idle | :waiting_for_room | :waiting_for_ore | :tripped => @delay += 1
+    :weighing | :proving | :winding | :loading | :stopping => @working_time += 1
+  }
+
+  if activity is :waiting_for_ore { @waiting_for_ore += 1 }
+  if activity is :waiting_for_room { @waiting_for_room += 1 }
   if before.drum.brake is :released { @winding_time += 1 }
   @delivered += after.ore.delivered - before.ore.delivered
   @top_speed = max(@top_speed, after.drum.speed.abs())

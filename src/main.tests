@@ -251,6 +251,15 @@ fn hoist_state() -> Text { ask("status").at("state").text() }
 
 fn stock(field: Str) -> Int { ask("stocks").at(field).int() }
 
+fn cycle_numbered(number: Int) -> json.Tree {
+  ask("cycles {number - 1}").at("cycles").item(0).tree()
+}
+
+fn times_of(cycle: json.Tree) -> List<F64> {
+  fields = ["cycle_s", "delay_s", "waiting_for_ore_s", "waiting_for_room_s"]
+  fields.map(field => cycle.at(field).float())
+}
+
 fn run_out_of_ore() { command(["feed 0", "start", "advance 3600"]) }
 
 test "a bad rate changes nothing, and a good one changes only the rate" {
@@ -293,6 +302,10 @@ test "the hoist carries on by itself once the pocket has exactly the load settin
     expect hoist_state() == "weighing"
     command(["advance 0.1"])
     expect (hoist_state(), stock("flask_kg"), stock("pocket_kg")) == ("proving", 11_950, 51)
+
+    command(["advance 200"])
+    expect cycle_numbered(16).at("ended_s").float() == 4144.2
+    expect times_of(cycle_numbered(16)) == [137.6, 1902.7, 1902.7, 0.0]
   })
 }
 
@@ -337,6 +350,8 @@ test "the loaded bucket waits until the bin has exactly the room for what's aboa
     expect (hoist_state(), stock("bin_kg")) == ("weighing", 287_855)
     command(["advance 200"])
     expect (hoist_state(), stock("bin_kg")) == ("waiting_for_room", 298_000)
+    expect times_of(cycle_numbered(25)) == [141.3, 167.2, 0.0, 167.2]
+    expect cycle_numbered(25).at("delivered_kg").int() == 12_145
   })
 }
 

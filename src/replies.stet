@@ -77,6 +77,8 @@ data CycleReport {
   cycle_s: Seconds,
   wind_s: Seconds,
   delay_s: Seconds,
+  waiting_for_ore_s: Seconds,
+  waiting_for_room_s: Seconds,
   top_speed_mps: MetersPerSecond,
   weighed_kg: Int,
   delivered_kg: Int,
@@ -227,6 +229,8 @@ fn cycle_page(history: History<Cycle>, after: Size) -> CyclePage {
     cycle_s: seconds(cycle.working_time),
     wind_s: seconds(cycle.winding_time),
     delay_s: seconds(cycle.delay),
+    waiting_for_ore_s: seconds(cycle.waiting_for_ore),
+    waiting_for_room_s: seconds(cycle.waiting_for_room),
     top_speed_mps: meters_per_second(cycle.top_speed),
     weighed_kg: cycle.weighed,
     delivered_kg: cycle.delivered,
@@ -269,6 +273,8 @@ spec fn reports_cycle(report: CycleReport, cycle: Cycle) -> Bool {
     and report.cycle_s.units == cycle.working_time
     and report.wind_s.units == cycle.winding_time
     and report.delay_s.units == cycle.delay
+    and report.waiting_for_ore_s.units == cycle.waiting_for_ore
+    and report.waiting_for_room_s.units == cycle.waiting_for_room
     and reports_speed(report.top_speed_mps, cycle.top_speed)
     and report.weighed_kg == cycle.weighed
     and report.delivered_kg == cycle.delivered

@@ -88,8 +88,10 @@ test "the reports after two emergency stops" {
   expect answer(simulation, :cycles(0))
     == `{"total":2,"cycles":[`
       + `{"number":1,"bucket":"a","ended_s":190.3,"cycle_s":144.9,"wind_s":128.5,"delay_s":30.0,`
+      + `"waiting_for_ore_s":0.0,"waiting_for_room_s":0.0,`
       + `"top_speed_mps":11.990,"weighed_kg":12146,"delivered_kg":12111,"spilled_kg":35},`
       + `{"number":2,"bucket":"b","ended_s":345.2,"cycle_s":127.1,"wind_s":112.1,"delay_s":27.8,`
+      + `"waiting_for_ore_s":0.0,"waiting_for_room_s":0.0,`
       + `"top_speed_mps":11.990,"weighed_kg":11912,"delivered_kg":11871,"spilled_kg":41}]}`
   expect answer(simulation, :trips(0))
     == `{"total":2,"trips":[`
@@ -139,6 +141,8 @@ fn cycle_leaving(now: Status, number: Int) -> CycleReport {
     cycle_s: 0,
     wind_s: 0,
     delay_s: 0,
+    waiting_for_ore_s: 0,
+    waiting_for_room_s: 0,
     top_speed_mps: 0,
     weighed_kg: now.weighed_kg,
     delivered_kg: 0,
@@ -148,7 +152,10 @@ fn cycle_leaving(now: Status, number: Int) -> CycleReport {
 
 fn CycleReport.follow(edit self, last: Status, now: Status) {
   elapsed = now.time_s - last.time_s
-  if last.state is "idle" | "tripped" { @delay_s += elapsed } else { @cycle_s += elapsed }
+  is_delayed = last.state is "idle" | "tripped" | "waiting_for_ore" | "waiting_for_room"
+  if is_delayed { @delay_s += elapsed } else { @cycle_s += elapsed }
+  if last.state == "waiting_for_ore" { @waiting_for_ore_s += elapsed }
+  if last.state == "waiting_for_room" { @waiting_for_room_s += elapsed }
   if last.brake_released { @wind_s += elapsed }
   @ended_s = now.time_s
   @top_speed_mps = max(@top_speed_mps, now.speed_mps.abs())

@@ -1,8 +1,8 @@
-// Watches the hoist, and records its cycles and its emergency stops.
+// Watches the hoist, and records its cycles, its emergency stops and where its time goes.
 import shared_state { Visitor }
 import ./drum { Cause }
 import ./history { History }
-import ./hoist { Hoist }
+import ./hoist { Activity, Hoist }
 import ./ore { Bucket }
 
 // One load's journey. Its time runs from when the bucket is ready to leave the station until its
@@ -34,9 +34,19 @@ spec fn Cycle.has_possible_times(self) -> Bool {
 // How things stood when the brake tripped.
 pub data Trip { cause: Cause, at: Int, depth_a: Int, depth_b: Int, speed: Int }
 
+// The ticks since the server started, by what the hoist was doing before each.
+pub data Times {
+  working: Int = 0,
+  waiting_for_ore: Int = 0,
+  waiting_for_room: Int = 0,
+  idle: Int = 0,
+  tripped: Int = 0,
+}
+
 pub type Logbook {
   pub readonly cycles: History<Cycle> = History(),
   pub readonly trips: History<Trip> = History(),
+  pub readonly times: Times = Times {},
   total_working_time: Int = 0,
   pub readonly current: Cycle? = none,  // There's none until the first bucket has been loaded.
 }
@@ -74,7 +84,8 @@ pub fn Logbook.record_trip(edit self, before: Hoist, after: Hoist) {
 }
 
 // Call this after each tick.
-pub fn Logbook.time_cycle(edit self, before: Hoist, after: Hoist) {
+pub fn Logbook.record_tick(edit self, before: Hoist, after: Hoist) {
+  @times.add_tick(before.activity())
   if edit @current is some(cycle) { cycle.add_tick(before, after) }
   if before.stage is :loading and after.stage is not :loading {
     if @current is some(finished) {
@@ -99,4 +110,14 @@ fn Cycle.add_tick(edit self, before: Hoist, after: Hoist) {
   @delivered += after.ore.delivered - before.ore.delivered
   @top_speed = max(@top_speed, after.drum.speed.abs())
   @ended_at = after.now
+}
+
+fn Times.add_tick(edit self, activity: Activity) {
+  match activity {
+    :weighing | :proving | :winding | :loading | :stopping => @working += 1
+    :waiting_for_ore => @waiting_for_ore += 1
+    :waiting_for_room => @waiting_for_room += 1
+    :idle => @idle += 1
+    :tripped => @tripped += 1
+  }
 }

@@ -287,6 +287,9 @@ test "without feed, the loaded bucket waits with the brake set and the motor off
     expect ask("production").at("cycles").int() == 15
     expect ask("production").at("aboard_kg").int() == 11_787
     expect (stock("pocket_kg"), stock("flask_kg")) == (7934, 0)
+    expect send("office", "times")
+      == `{"time_s":3600.0,"working_s":2103.9,"waiting_for_ore_s":1496.1,`
+        + `"waiting_for_room_s":0.0,"idle_s":0.0,"tripped_s":0.0}`
 
     command(["advance 60"])
     expect ask("status").at("motor_c").float() < status.at("motor_c").float()
@@ -332,6 +335,9 @@ test "ore flows while the hoist is tripped, and doesn't restart it" {
     expect (hoist_state(), stock("pocket_kg"), stock("fed_kg")) == ("tripped", 200_000, 392_066)
     command(["reset", "advance 5"])
     expect hoist_state() == "idle"
+    expect send("office", "times")
+      == `{"time_s":3615.0,"working_s":2103.9,"waiting_for_ore_s":1496.1,`
+        + `"waiting_for_room_s":0.0,"idle_s":5.0,"tripped_s":10.0}`
   })
 }
 
@@ -362,5 +368,8 @@ test "when both are short, the hoist is waiting for room" {
     expect hoist_state() == "waiting_for_room"
     command(["draw unlimited", "advance 0.1"])
     expect (hoist_state(), stock("bin_kg"), stock("drawn_kg")) == ("waiting_for_ore", 0, 288_482)
+    expect send("office", "times")
+      == `{"time_s":3600.1,"working_s":3499.0,"waiting_for_ore_s":0.0,`
+        + `"waiting_for_room_s":101.1,"idle_s":0.0,"tripped_s":0.0}`
   })
 }

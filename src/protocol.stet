@@ -13,6 +13,7 @@ pub type Query =
   | status
   | production
   | stocks
+  | times
   | limit(depth: Int)
   | cycles(after: Size)
   | trips(after: Size)
@@ -25,6 +26,7 @@ pub fn parse(line: [u8]) -> Request {
     ["status"] => :query(:status)
     ["production"] => :query(:production)
     ["stocks"] => :query(:stocks)
+    ["times"] => :query(:times)
     ["limit", depth] => :query(:limit(parse_depth(depth) else fail BadRequest.bad_argument))
     ["cycles"] => :query(:cycles(0))
     ["cycles", after] => :query(:cycles(parse_number(after) else fail BadRequest.bad_argument))

@@ -68,6 +68,15 @@ data StockReport {
 
 StockReport is Json { writes_null = true }
 
+data TimeReport is Json {
+  time_s: Seconds,
+  working_s: Seconds,
+  waiting_for_ore_s: Seconds,
+  waiting_for_room_s: Seconds,
+  idle_s: Seconds,
+  tripped_s: Seconds,
+}
+
 data CyclePage is Json { total: Int, cycles: List<CycleReport> }
 
 data CycleReport {
@@ -110,6 +119,7 @@ pub fn answer(state: State, query: Query) -> Text {
   claim if query is :status { json.spells(result, status(state.hoist)) }
   claim if query is :production { json.spells(result, production(state)) }
   claim if query is :stocks { json.spells(result, stock_report(state.hoist)) }
+  claim if query is :times { json.spells(result, time_report(state)) }
   claim if query is :cycles(after) { json.spells(result, cycle_page(state.logbook.cycles, after)) }
   claim if query is :trips(after) { json.spells(result, trip_page(state.logbook.trips, after)) }
 
@@ -117,6 +127,7 @@ pub fn answer(state: State, query: Query) -> Text {
     :status => json.encode(status(state.hoist))
     :production => json.encode(production(state))
     :stocks => json.encode(stock_report(state.hoist))
+    :times => json.encode(time_report(state))
     :limit(depth) => json.encode(limit(depth))
     :cycles(after) => json.encode(cycle_page(state.logbook.cycles, after))
     :trips(after) => json.encode(trip_page(state.logbook.trips, after))
@@ -211,6 +222,18 @@ fn stock_report(hoist: Hoist) -> StockReport {
     flask_kg: hoist.flask,
     bin_kg: hoist.stocks.bin,
     drawn_kg: hoist.stocks.drawn,
+  }
+}
+
+fn time_report(state: State) -> TimeReport {
+  times = state.logbook.times
+  TimeReport {
+    time_s: seconds(state.hoist.now),
+    working_s: seconds(times.working),
+    waiting_for_ore_s: seconds(times.waiting_for_ore),
+    waiting_for_room_s: seconds(times.waiting_for_room),
+    idle_s: seconds(times.idle),
+    tripped_s: seconds(times.tripped),
   }
 }
 

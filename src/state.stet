@@ -86,7 +86,7 @@ fn State.tick(edit self) {
   before = @hoist
   @hoist.tick()
   @logbook.record_trip(before, @hoist)
-  @logbook.time_cycle(before, @hoist)
+  @logbook.record_tick(before, @hoist)
 
   // The spillage adds up because the other kilograms do.
   proof accounts.spillage_is_the_rest(@logbook.cycles.entries)

@@ -373,3 +373,14 @@ test "when both are short, the hoist is waiting for room" {
         + `"waiting_for_room_s":101.1,"idle_s":0.0,"tripped_s":0.0}`
   })
 }
+
+test "when the mine, the mill and a driver act together, each command counts" {
+  with_server(() => {
+    command(["feed 0", "start", "advance 0.1"])
+    expect stock("pocket_kg") == 187_854
+    requests = ["feed 1000", "draw 7", "stop"]
+    _ = simulate(only: [], () => tasks.map_index(3, i => send("caller-{i}", requests[i])))
+    command(["advance 36"])
+    expect (hoist_state(), stock("pocket_kg"), stock("draw_tph")) == ("idle", 197_854, 7)
+  })
+}

@@ -209,3 +209,124 @@ test "the cycles and the stops are those that a caller sees by polling" (
     expect report.mean_cycle_s == times.sum().div(times.size, :down)
   }
 }
+
+// The generated runs above are too short to empty the pocket or fill the bin.
+test "a cycle that's held up in every way is the one that a caller sees by polling" {
+  var simulation = State(1)
+  var office = Office { last: status(simulation.hoist) }
+  steps: List<(Command, Int)> = [
+    (:set_draw(0), 0),
+    (:start, 1000),
+    (:set_feed(0), 2600),
+    (:emergency_stop, 10),
+    (:reset, 20),
+    (:start, 5),
+    (:set_draw(none), 40),
+    (:set_feed(1000), 400),
+  ]
+  for (command, pause) in steps {
+    office.send(edit simulation, command)
+    office.watch(edit simulation, pause * second)
+  }
+
+  expect cycle_page(simulation.logbook.cycles, 0).cycles == office.cycles
+  held = office.cycles[24]
+  expect held.waiting_for_ore_s > 40 and held.waiting_for_room_s == 106.1
+  expect held.delay_s == held.waiting_for_ore_s + held.waiting_for_room_s + 30
+}
+
+// ## The stocks and the times, against a plain model
+
+// Works out both reports from the commands, `status` and `production`.
+type Storekeeper {
+  stocks: StockReport,
+  times: TimeReport,
+
+  // The sum of each rate over all ticks so far, which is in 36ths of a kilogram.
+  feed_offered: Int = 0,
+  draw_asked: Int = 0,
+}
+
+fn Storekeeper.watch_tick(edit self, edit simulation: State) {
+  shown = status(simulation.hoist)
+  if shown.state is "weighing" | "waiting_for_ore" | "waiting_for_room" {
+    expect shown.state == @state_at_station(shown)
+  }
+
+  before = production(simulation)
+  simulation.advance(1)
+  after = production(simulation)
+  weighed = if shown.state == "weighing" { status(simulation.hoist).weighed_kg } else { 0 }
+  @stocks.time_s += 0.1
+  @stocks.pocket_kg -= weighed
+  @stocks.flask_kg += weighed - (after.loaded_kg - before.loaded_kg)
+  @stocks.bin_kg += after.delivered_kg - before.delivered_kg
+  @feed_and_draw()
+  @count_time(shown.state)
+}
+
+fn Storekeeper.state_at_station(self, shown: Status) -> Text {
+  lower = if shown.a.depth_m > shown.b.depth_m { shown.a } else { shown.b }
+  if @stocks.bin_kg + lower.aboard_kg > 300_000 { return "waiting_for_room" }
+  if @stocks.pocket_kg < shown.load_setting_kg { "waiting_for_ore" } else { "weighing" }
+}
+
+fn Storekeeper.feed_and_draw(edit self) {
+  fed = share_of(@stocks.feed_tph, edit @feed_offered, most: 200_000 - @stocks.pocket_kg)
+  @stocks.fed_kg += fed
+  @stocks.pocket_kg += fed
+
+  drawn = share_of(@stocks.draw_tph, edit @draw_asked, most: @stocks.bin_kg)
+  @stocks.drawn_kg += drawn
+  @stocks.bin_kg -= drawn
+}
+
+fn share_of(rate: TonsPerHour?, edit sum: Int, most: Int) -> Int {
+  whole_before = sum / 36
+  sum += rate else return most
+  min(sum / 36 - whole_before, most)
+}
+
+fn Storekeeper.count_time(edit self, shown: Str) {
+  @times.time_s += 0.1
+  match shown {
+    "waiting_for_ore" => @times.waiting_for_ore_s += 0.1
+    "waiting_for_room" => @times.waiting_for_room_s += 0.1
+    "idle" => @times.idle_s += 0.1
+    "tripped" => @times.tripped_s += 0.1
+    else => @times.working_s += 0.1
+  }
+}
+
+fn Storekeeper.send_and_watch(edit self, edit simulation: State, command: Command, ticks: Int) {
+  // A refusal is a fair answer to a command at a random time.
+  simulation.obey(command) catch _ {}
+  if command is :set_feed(rate) { @stocks.feed_tph = rate }
+  if command is :set_draw(rate) { @stocks.draw_tph = rate }
+  for tick in 0..=ticks {
+    if tick > 0 { @watch_tick(edit simulation) }
+    expect stock_report(simulation.hoist) == @stocks
+    expect time_report(simulation) == @times
+  }
+}
+
+type Shift { feed: TonsPerHour, draw: TonsPerHour, command: Command, pause: Pause }
+type Shifts = List<Shift> where it.size <= 5
+
+test "the stocks, the times and the waits are those that a caller works out" (shifts: Shifts) {
+  // In another 9 s, the hoist will be short of both ore and room.
+  var simulation = state_after(["draw 0", "start", "advance 1000", "feed 0", "advance 2490"])
+  var keeper = Storekeeper {
+    stocks: stock_report(simulation.hoist),
+    times: time_report(simulation),
+  }
+
+  for shift in shifts {
+    for command in [shift.command, :set_draw(shift.draw), :set_feed(shift.feed)] {
+      keeper.send_and_watch(edit simulation, command, shift.pause)
+    }
+
+    keeper.send_and_watch(edit simulation, :reset, second)
+    keeper.send_and_watch(edit simulation, :start, 70 * second)
+  }
+}

@@ -19,13 +19,18 @@ fn main() {
   _ = ask(callers[0], "start")
 
   // Together they run the hoist for 5,000 hours, which is more cycles than the logbook keeps.
-  for _ in 0..50 {
+  for round in 0..50 {
+    // The mine holds it up for some of that time, and the mill for some.
+    _ = ask(callers[0], if round % 10 == 3 { "feed 200" } else { "feed unlimited" })
+    _ = ask(callers[0], if round % 10 == 7 { "draw 200" } else { "draw unlimited" })
     for caller in callers { caller.add("advance 3600\n".bytes) }
     for caller in callers { _ = read_reply(caller) }
     check_production(ask(callers[0], "production"))
+    check_stocks(ask(callers[0], "stocks"), ask(callers[0], "production"))
   }
 
   if ask(callers[0], "status").at("time_s").float() != 5000.0 * 3600.0 { panic("time was lost") }
+  check_times(ask(callers[0], "times"))
   page = ask(callers[0], "cycles")
   oldest = page.at("cycles").item(0).at("number").int()
   if oldest != page.at("total").int() - 99_999 { panic("the wrong cycles were kept") }
@@ -41,6 +46,23 @@ fn check_production(report: json.Tree) {
   counted = ["aboard_kg", "delivered_kg", "spilled_kg"].map(name => report.at(name).int()).sum()
   if counted != report.at("loaded_kg").int() { panic("ore was lost") }
   if report.at("trips").int() != 0 { panic("a healthy hoist tripped") }
+}
+
+fn check_stocks(stocks: json.Tree, production: json.Tree) {
+  below = stocks.at("pocket_kg").int() + stocks.at("flask_kg").int()
+  above = stocks.at("bin_kg").int() + stocks.at("drawn_kg").int()
+  if below + production.at("loaded_kg").int() != stocks.at("fed_kg").int() {
+    panic("fed ore was lost")
+  }
+
+  if above != production.at("delivered_kg").int() { panic("delivered ore was lost") }
+}
+
+fn check_times(times: json.Tree) {
+  parts = ["working_s", "waiting_for_ore_s", "waiting_for_room_s"]
+  tenths = parts.map(name => (times.at(name).float() * 10.0).round())
+  if tenths.has(0.0) { panic("the hoist wasn't held up in both ways") }
+  if tenths.sum() != times.at("time_s").float() * 10.0 { panic("the times don't add up") }
 }
 
 fn ask(caller: net.Conn, request: Str) -> json.Tree {

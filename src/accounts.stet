@@ -43,6 +43,29 @@ pub spec fn time_adds_up(hoist: Hoist, logbook: Logbook) -> Bool {
     and hoist.now - first.began_at() == finished.sum(cycle => cycle.duration()) + current.duration()
 }
 
+// Since the server started, every tick has been counted under one heading.
+pub spec fn times_cover_the_run(hoist: Hoist, logbook: Logbook) -> Bool {
+  times = logbook.times
+  waiting = times.waiting_for_ore + times.waiting_for_room
+  hoist.now == times.working + waiting + times.idle + times.tripped
+}
+
+// Every wait belongs to a cycle.
+pub spec fn waits_add_up(logbook: Logbook) -> Bool {
+  logbook.times.waiting_for_ore == waits_for_ore(logbook)
+    and logbook.times.waiting_for_room == waits_for_room(logbook)
+}
+
+pub spec fn waits_for_ore(logbook: Logbook) -> Int {
+  finished = logbook.cycles.entries
+  finished.sum(cycle => cycle.waiting_for_ore) + (logbook.current?.waiting_for_ore else 0)
+}
+
+pub spec fn waits_for_room(logbook: Logbook) -> Int {
+  finished = logbook.cycles.entries
+  finished.sum(cycle => cycle.waiting_for_room) + (logbook.current?.waiting_for_room else 0)
+}
+
 // The buckets take turns, and each cycle begins as the one before it ends.
 pub spec fn cycles_follow_on(logbook: Logbook) -> Bool {
   finished = logbook.cycles.entries

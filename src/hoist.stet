@@ -110,6 +110,14 @@ pub fn Hoist.depth_limit(self) -> Int {
 }
 
 pub fn Hoist.activity(self) -> Activity {
+  // It waits only when it would weigh, and something really is short. Room comes before ore.
+  spec would_weigh = @is_started and @drum.brake is :set and @stage is :weighing
+  spec has_room = @stocks.bin + @ore.aboard.a + @ore.aboard.b <= 300_000
+  spec has_ore = @stocks.pocket >= @load_setting
+  claim (result is :waiting_for_room) == (would_weigh and not has_room)
+  claim (result is :waiting_for_ore) == (would_weigh and has_room and not has_ore)
+  claim (result is :weighing) == (would_weigh and has_room and has_ore)
+
   activity = activity_for(@drum.brake, @is_started, @stage)
   if activity is not :weighing { return activity }
   if @stocks.room_in_bin() < @ore.aboard.get(@next_to_load.partner()) { return :waiting_for_room }
@@ -209,6 +217,27 @@ pub fn Hoist.tick(edit self) {
       and (@drum.speed == 0 or @drum.speed.abs() < (old @drum.speed).abs())
   }
 
+  // Whatever the bin holds, all that's tipped within 2 m of the dump is delivered.
+  spec rising = (old @next_to_load).partner()
+  claim if (old self).depth(rising).abs() <= 2 * units.meter {
+    @ore.delivered + @ore.aboard.get(rising) == old @ore.delivered + (old @ore).aboard.get(rising)
+  }
+
+  // A waiting hoist rests, and uses none of the seed's numbers. It needs no command to carry on.
+  claim if (old self).activity() is :waiting_for_room | :waiting_for_ore {
+    @drum.brake is not :released
+      and @motor.force == 0
+      and identical(@rng, old @rng)
+      and @ore == old @ore
+      and @stage is :weighing
+      and @is_started
+  }
+
+  claim if (old self).activity() is :weighing { @stage is :winding and @flask > 0 }
+
+  // Neither ore nor room restarts an idle hoist.
+  claim if (old self).activity() is :idle { @activity() is :idle | :tripped }
+
   @now += 1
   @proving_time = if @activity() is :proving { @proving_time + 1 } else { 0 }
   @run_motor()
@@ -259,7 +288,7 @@ fn Hoist.drive_demand(self, speed: Int) -> Int {
 fn Hoist.target(self) -> Int { landings.loading_position(@next_to_load, @weighed) }
 
 fn Hoist.weigh(edit self) {
-  proved require @stage is :weighing
+  proved require @activity() is :weighing
 
   @weighed = landings.weigh_load(@load_setting, edit @rng)
   if @faults.has(:sticky_gate) { @weighed += @weighed / 4 }

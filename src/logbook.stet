@@ -1,5 +1,6 @@
 // Watches the hoist, and records its cycles, its emergency stops and where its time goes.
 import shared_state { Visitor }
+import ./accounts
 import ./drum { Cause }
 import ./history { History }
 import ./hoist { Activity, Hoist }
@@ -85,6 +86,10 @@ pub fn Logbook.record_trip(edit self, before: Hoist, after: Hoist) {
 
 // Call this after each tick.
 pub fn Logbook.record_tick(edit self, before: Hoist, after: Hoist) {
+  proved require @current is not none
+    or before.activity() is not :waiting_for_room | :waiting_for_ore
+  claim if accounts.waits_add_up(old self) { accounts.waits_add_up(self) }
+
   @times.add_tick(before.activity())
   if edit @current is some(cycle) { cycle.add_tick(before, after) }
   if before.stage is :loading and after.stage is not :loading {

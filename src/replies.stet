@@ -1,5 +1,6 @@
 // What callers are told. Each reply is one line of JSON, and a field's name ends with its unit.
 import json { Json }
+import ./accounts
 import ./drum { Cause }
 import ./flow { TonsPerHour }
 import ./history { History }
@@ -226,6 +227,17 @@ fn stock_report(hoist: Hoist) -> StockReport {
 }
 
 fn time_report(state: State) -> TimeReport {
+  // The five parts add up to the time, and the waits are those of the cycles.
+  claim result.time_s.units == state.hoist.now
+  claim result.time_s.units
+    == result.working_s.units
+      + result.waiting_for_ore_s.units
+      + result.waiting_for_room_s.units
+      + result.idle_s.units
+      + result.tripped_s.units
+  claim result.waiting_for_ore_s.units == accounts.waits_for_ore(state.logbook)
+  claim result.waiting_for_room_s.units == accounts.waits_for_room(state.logbook)
+
   times = state.logbook.times
   TimeReport {
     time_s: seconds(state.hoist.now),

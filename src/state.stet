@@ -21,7 +21,14 @@ pub type State { pub readonly hoist: Hoist, pub readonly logbook: Logbook = Logb
   claim accounts.ore_adds_up(@hoist, @logbook)
   claim accounts.loads_are_possible(@hoist, @logbook)
   claim accounts.time_adds_up(@hoist, @logbook)
+  claim accounts.times_cover_the_run(@hoist, @logbook)
+  claim accounts.waits_add_up(@logbook)
   claim accounts.cycles_follow_on(@logbook)
+
+  // The first load finds the pocket full, so there's no wait before the first cycle begins.
+  claim if @logbook.current is none and @hoist.stage is :weighing {
+    @hoist.stocks.pocket == 200_000
+  }
 
   // A stop that's latched is the last in the log, which gives the same cause as the brake.
   claim if @hoist.drum.brake is :tripped(cause) {

@@ -1,7 +1,7 @@
 # Notes
 
 ## Open questions
-- **Should a load that's cut short leave a seed's later loads as they were?** It doesn't. A wait changes none of them, but a smaller load takes fewer ticks to pour, and each of those uses one of the seed's numbers. So later loads differ from an unlimited run's, as they do after a `load` command.
+- **Should a load that's cut short leave a seed's later loads as they were?** It doesn't. A wait changes none of them, but a smaller load takes fewer ticks to pour, and each of those uses one of the seed's numbers. So later loads can differ from an unlimited run's, as they can after a `load` command.
 
 ## Rules that must always hold
 1. The brake releases only after the motor has proved that it can hold the imbalance.

@@ -1,6 +1,6 @@
 # Mine shaft hoist
 
-A simulated hoist for a copper mine, which callers poll and command over TCP. Two buckets hang from one drum in a shaft 1,200 m deep, so one rises with its ore as the other descends. The hoist weighs each load, allows for rope stretch at the loading station, corrects its drifting position counter at shaft markers, and slows as its motor warms.
+A simulated hoist for a copper mine, which callers poll and command over TCP. Two buckets hang from one drum in a shaft 1,200 m deep, so one rises with its ore as the other descends. The hoist weighs each load, allows for rope stretch at the loading station, corrects its drifting position counter at shaft markers, and slows as its motor warms. It waits when the mine has no ore for it, or the mill has left no room.
 
 ## Running it
 
@@ -20,6 +20,8 @@ Then, in bash:
     # {"ok":true,"time_s":200.0}
     ask production
     # {"time_s":200.0,"delivered_t":12.111,"loaded_kg":24058,"aboard_kg":11871,"delivered_kg":12111,"spilled_kg":76,"cycles":1,"last_cycle_s":137.6,"mean_cycle_s":137.6,"trips":0}
+    ask stocks
+    # {"time_s":200.0,"feed_tph":null,"draw_tph":null,"fed_kg":236052,"pocket_kg":200000,"flask_kg":11994,"bin_kg":0,"drawn_kg":12111}
     ask fault stuck_drive on
     # {"ok":true,"time_s":200.0}
     ask advance 100
@@ -37,6 +39,8 @@ A request is a line of up to 256 bytes, and its reply is a line of JSON. All cal
 |-|-|
 | `status` | The buckets, the brake, the speed and its limits, the motor, the counter and any faults |
 | `production` | Tons delivered, where every kilogram is, and the last and mean cycle times |
+| `stocks` | The rates of feed and draw (null if unlimited), and the ore that's been fed, is in the pocket, the flask or the bin, or has been drawn |
+| `times` | The time since the server started, split into `working_s`, `waiting_for_ore_s`, `waiting_for_room_s`, `idle_s` and `tripped_s` |
 | `cycles [N]` | Up to 100 cycles, after number N if it's given, each with its times and its load |
 | `trips [N]` | Likewise for emergency stops, each with its cause, depths and speed |
 | `limit DEPTH` | The speed limit at a depth, from -8 to 1210 m |
@@ -48,15 +52,19 @@ A request is a line of up to 256 bytes, and its reply is a line of JSON. All cal
 | `estop` | Trips an emergency stop |
 | `reset` | Clears an emergency stop, and leaves the hoist idle. Refused with `still_moving` or `motor_too_hot` |
 | `load KG` | Sets the weight of the loads that haven't been weighed yet, from 1 to 14000. It starts at 12000 |
+| `feed RATE` | Sets how fast the mine fills the station's 200-ton pocket, in whole tons an hour from 0 to 1000, or `unlimited`, as it starts |
+| `draw RATE` | Likewise for how fast the mill empties the dump's 300-ton bin |
 | `fault NAME on`, `fault NAME off` | Causes a failure, or repairs it |
 | `advance SECONDS` | Moves time on at once, by up to 3600 s, in steps of 0.1 |
 
 A refusal is `{"error":"…"}`, and changes nothing. An argument that isn't allowed gets `bad_argument`. After `unknown_request`, `line_too_long` or `server_full`, the server closes the connection.
 
 A field's name ends with its unit. Times are simulated seconds since the server started, and depths are below the dump. A positive speed or force lowers bucket A. In `status`:
-- `state` is `idle`, `weighing`, `proving` (the motor is pulling against the brake), `winding`, `loading`, `stopping` or `tripped`.
+- `state` is `idle`, `waiting_for_room` (the bin can't take the load that's aboard), `waiting_for_ore` (the pocket has less than the load setting), `weighing`, `proving` (the motor is pulling against the brake), `winding`, `loading`, `stopping` or `tripped`.
 - `counter_m` is where the counter thinks that bucket A would hang if it were empty, and `counter_error_m` is how wrong that is.
 - `weighed_kg` is the load that's waiting at the station or being poured. Once it's poured, it's shown until the next is weighed.
+
+In `stocks`, `fed_kg` includes the 200,000 that the pocket starts with, and `flask_kg` has been weighed but not yet poured. In `cycles`, `waiting_for_ore_s` and `waiting_for_room_s` are parts of `delay_s`.
 
 | Cause of a stop | Meaning | To see it |
 |-|-|-|
@@ -92,6 +100,12 @@ These hold for any seed, commands and faults.
 - The finished cycles' weighed, delivered and spilled kilograms, with those of the two loads still in hand, add up to the totals. No cycle delivers more than was weighed for it.
 - The buckets take turns, and each cycle begins as the one before it ends. The `cycle_s` and `delay_s` of all cycles, with the one under way, add up to the time since the first began. `wind_s` is never more than `cycle_s`.
 
+**Stocks and waiting**
+- Every kilogram fed is in the pocket, in the flask or loaded, and every kilogram delivered is in the bin or drawn. `stocks` gives those figures.
+- Neither the pocket nor the bin ever has less than nothing or more than it holds. Once a load is on its way, the bin has room for it, and all that's tipped within 2 m of the dump is delivered.
+- The hoist waits just when it would weigh and room or ore is short, and for room if both are. Meanwhile its brake is on, its motor is off, and it uses none of the seed's numbers. Once neither is short, it weighs at the next tick. Only a command restarts an idle or tripped hoist.
+- The five parts of `times` add up to `time_s`. Each of its two waits equals that of all cycles, with the one under way. A cycle's waits together are never more than its `delay_s`.
+
 **The lists**
 - A stop or a cycle that has been logged is never changed. `trips` and `cycles` give a page of the latest 100,000, in order and with none left out, and each field is what was logged. Depths are given to the millimeter, and speeds to the millimeter a second.
 
@@ -101,7 +115,8 @@ These are only tested.
 - **The physics.** The proofs take the formulas for imbalance, stretch and heat as given.
 - **That a healthy hoist delivers its ore, keeps to its speed limits and never trips by itself.** It's proved only that the speed which the drive aims for is under the limits for the counted depth and for the motor. A caller can overheat a healthy motor, as NOTES.md explains.
 - **Which cause each failure trips for,** at what threshold, and that the hoist can then be put back to work.
-- **Which time counts as work, winding or delay,** and a cycle's top speed. Both lists are compared with a model that polls `status` at every tick.
+- **That ore flows at the rates that were set,** at the end of every tick. One tick's share and its carried fraction are proved. `stocks` is compared with a model at every tick.
+- **Which time counts as work, winding, waiting or another delay,** and a cycle's top speed. Both lists, and `times`, are compared with models that poll `status` at every tick.
 - **The other fields of the replies,** and the names of all of them. Whole replies are compared with samples.
 - **All that's around the simulation:** the options, that a seed repeats its run, the clock, reading requests, sending replies, a full server, and callers that act together.
 
@@ -109,4 +124,4 @@ It's checked at run time, and not proved, that numbers such as the totals and th
 
 ## The code
 
-Start at src/hoist.stet, which runs the cycle. The safety rules are in src/drum.stet, and the count of ore is in src/ore.stet. src/logbook.stet records the cycles and stops, and src/accounts.stet says how the cycles have to add up. src/talk.stet handles a connection, and src/state.stet runs the clock.
+Start at src/hoist.stet, which runs the cycle. The safety rules are in src/drum.stet, and the count of ore is in src/ore.stet. src/stocks.stet has the pocket and the bin, and src/flow.stet their rates. src/logbook.stet records the cycles, stops and times, and src/accounts.stet says how they have to add up. src/talk.stet handles a connection, and src/state.stet runs the clock.

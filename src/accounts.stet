@@ -1,4 +1,4 @@
-// What it means for the logbook's cycles to agree with the hoist. State claims each of these, so
+// What it means for the logbook to agree with the hoist. State claims each of these, so
 // they hold after any commands and faults, and cover cycles that are too old to be listed.
 import ./hoist { Hoist }
 import ./logbook { Cycle, Logbook }

@@ -1,7 +1,7 @@
 # Notes
 
 ## Open questions
-- **Should a load that's cut short leave a seed's later loads as they were?** It doesn't. A wait changes none of them, but a smaller load takes fewer ticks to pour, and each of those uses one of the seed's numbers. So later loads can differ from an unlimited run's, as they can after a `load` command.
+- **What should `bin_size` do when the ore wouldn't fit?** It's meant to be sent in any state, to count at once and to move no ore. But a size below what's in the bin, plus a load that's on its way there, would then break rule 9. So just those sizes are refused, with `bin_too_full`. To shut off part of a full bin, a caller has to let the mill draw it down first, and may need `stop` to keep the hoist from refilling it.
 
 ## Rules that must always hold
 1. The brake releases only after the motor has proved that it can hold the imbalance.
@@ -14,6 +14,8 @@
 8. Every kilogram fed is in the pocket, in the flask or loaded, and every kilogram delivered is in the bin or drawn.
 9. Neither the pocket nor the bin ever has less than nothing or more than it holds, and no ore is spilled for lack of room in the bin.
 10. The five parts of `times` add up to `time_s`, and its waits equal those of all cycles, with the one under way.
+11. `stocks` always gives the size of bin that the hoist is going by.
+12. Setting the bin's size moves no ore.
 
 ## Other rules
 - The hoist starts idle, cool and empty, with bucket A at the station. Time moves in ticks of 0.1 s. A ton is 1,000 kg.
@@ -25,7 +27,10 @@
 - The emergency brake always gives 3 m/s², and never fails. The governor trips early, by counting on 2.5 m/s² and one more tick of the worst acceleration.
 - Ropes stretch with their payload and their length, by 1.13 m for 12 tons at the station. They don't bounce.
 - A load is within 3% of the setting, and is cut to what the pocket has, even with `sticky_gate`. It's weighed before its bucket descends, so a new setting may take a cycle to show.
-- The station's pocket holds 200,000 kg and starts full, and weighing moves a whole load from it to the flask. The dump's bin holds 300,000 kg, starts empty, and gets delivered ore but not spilled ore.
+- A wait changes none of a seed's loads. A load that's cut short may change the later ones, as a `load` command may.
+- The station's pocket holds 200,000 kg and starts full, and weighing moves a whole load from it to the flask. The dump's bin holds 300,000 kg until a size is set, starts empty, and gets delivered ore but not spilled ore.
+- A new `bin_size` counts at once, so it can begin or end a wait, and it lasts through any stop or reset. It's refused if it's less than what's in the bin plus what's still aboard of a load that's on its way. Exactly enough is enough, and what the mill might draw meanwhile isn't counted on.
+- A load is on its way from when its partner's load is weighed until it has all been tipped, even if the hoist is stopped or tripped meanwhile. Before that, a size that leaves no room for it is accepted, and it waits at the station.
 - `feed` fills the pocket and `draw` empties the bin at the end of every tick, after the hoist has acted and whatever its state. A tick's share is RATE/36 kg, or all that's possible if it's `unlimited`. What the pocket can't take, or the bin can't give, isn't counted or made up later.
 - Whole kilograms flow. The fraction carries over, even if the pocket is full or the bin is empty, and across any change of rate, including a spell of `unlimited`.
 - A hoist that would weigh is `waiting_for_room` if the bin can't take all that's aboard the bucket at the station, or else `waiting_for_ore` if the pocket has less than the load setting. Exactly enough is enough, and a new `load` counts at once.

@@ -21,7 +21,7 @@ Then, in bash:
     ask production
     # {"time_s":200.0,"delivered_t":12.111,"loaded_kg":24058,"aboard_kg":11871,"delivered_kg":12111,"spilled_kg":76,"cycles":1,"last_cycle_s":137.6,"mean_cycle_s":137.6,"trips":0}
     ask stocks
-    # {"time_s":200.0,"feed_tph":null,"draw_tph":null,"fed_kg":236052,"pocket_kg":200000,"flask_kg":11994,"bin_kg":0,"drawn_kg":12111}
+    # {"time_s":200.0,"feed_tph":null,"draw_tph":null,"fed_kg":236052,"pocket_kg":200000,"flask_kg":11994,"bin_kg":0,"bin_size_kg":300000,"drawn_kg":12111}
     ask fault stuck_drive on
     # {"ok":true,"time_s":200.0}
     ask advance 100
@@ -39,7 +39,7 @@ A request is a line of up to 256 bytes, and its reply is a line of JSON. All cal
 |-|-|
 | `status` | The buckets, the brake, the speed and its limits, the motor, the counter and any faults |
 | `production` | Tons delivered, where every kilogram is, and the last and mean cycle times |
-| `stocks` | The rates of feed and draw (null if unlimited), and the ore that's been fed, is in the pocket, the flask or the bin, or has been drawn |
+| `stocks` | The rates of feed and draw (null if unlimited), the size of the bin, and the ore that's been fed, is in the pocket, the flask or the bin, or has been drawn |
 | `times` | The time since the server started, split into `working_s`, `waiting_for_ore_s`, `waiting_for_room_s`, `idle_s` and `tripped_s` |
 | `cycles [N]` | Up to 100 cycles, after number N if it's given, each with its times and its load |
 | `trips [N]` | Likewise for emergency stops, each with its cause, depths and speed |

@@ -112,7 +112,7 @@ pub fn Hoist.depth_limit(self) -> Int {
 pub fn Hoist.activity(self) -> Activity {
   // It waits only when it would weigh, and something really is short. Room comes before ore.
   spec would_weigh = @is_started and @drum.brake is :set and @stage is :weighing
-  spec has_room = @stocks.bin + @ore.aboard.a + @ore.aboard.b <= 300_000
+  spec has_room = @stocks.bin + @ore.aboard.a + @ore.aboard.b <= @stocks.bin_size
   spec has_ore = @stocks.pocket >= @load_setting
   claim (result is :waiting_for_room) == (would_weigh and not has_room)
   claim (result is :waiting_for_ore) == (would_weigh and has_room and not has_ore)

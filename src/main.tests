@@ -33,7 +33,7 @@ test "the example in README.md gives the replies that it shows" {
         + `"mean_cycle_s":137.6,"trips":0}`
     expect send("office", "stocks")
       == `{"time_s":200.0,"feed_tph":null,"draw_tph":null,"fed_kg":236052,"pocket_kg":200000,`
-        + `"flask_kg":11994,"bin_kg":0,"drawn_kg":12111}`
+        + `"flask_kg":11994,"bin_kg":0,"bin_size_kg":300000,"drawn_kg":12111}`
     expect send("office", "fault stuck_drive on") == `{"ok":true,"time_s":200.0}`
     expect send("office", "advance 100") == `{"ok":true,"time_s":300.0}`
     expect send("office", "trips")

@@ -64,6 +64,7 @@ data StockReport {
   pocket_kg: Int,
   flask_kg: Int,
   bin_kg: Int,
+  bin_size_kg: Int,
   drawn_kg: Int,
 }
 
@@ -208,11 +209,11 @@ fn stock_report(hoist: Hoist) -> StockReport {
   // The figures that the office gets agree with those in `production`, and are possible.
   claim result.fed_kg == result.pocket_kg + result.flask_kg + hoist.ore.loaded
   claim hoist.ore.delivered == result.bin_kg + result.drawn_kg
-  claim 0 <= result.pocket_kg <= 200_000 and 0 <= result.bin_kg <= 300_000
+  claim 0 <= result.pocket_kg <= 200_000 and 0 <= result.bin_kg <= result.bin_size_kg
 
   // They're the simulation's own.
   claim result.pocket_kg == hoist.stocks.pocket and result.bin_kg == hoist.stocks.bin
-  claim result.flask_kg == hoist.flask
+  claim result.flask_kg == hoist.flask and result.bin_size_kg == hoist.stocks.bin_size
 
   StockReport {
     time_s: seconds(hoist.now),
@@ -222,6 +223,7 @@ fn stock_report(hoist: Hoist) -> StockReport {
     pocket_kg: hoist.stocks.pocket,
     flask_kg: hoist.flask,
     bin_kg: hoist.stocks.bin,
+    bin_size_kg: hoist.stocks.bin_size,
     drawn_kg: hoist.stocks.drawn,
   }
 }

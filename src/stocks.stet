@@ -3,22 +3,25 @@
 import ./flow { Flow }
 
 pub const pocket_capacity = 200_000
-pub const bin_capacity = 300_000
+
+// How much the bin holds, in kilograms.
+pub type BinSize = Int where 20_000 <= it <= 2_000_000
 
 pub type Stocks {
   pub readonly fed: Int = pocket_capacity,
   pub readonly pocket: Int = pocket_capacity,
   pub readonly bin: Int = 0,
+  pub readonly bin_size: BinSize = 300_000,
   pub readonly drawn: Int = 0,
 }
   // Neither ever has less than nothing, or more than it holds.
-  claim 0 <= @pocket <= 200_000 and 0 <= @bin <= 300_000
+  claim 0 <= @pocket <= 200_000 and 0 <= @bin <= @bin_size
   // A total that the office has seen is never taken back.
   claim every method { @fed >= old @fed and @drawn >= old @drawn }
 
 pub fn Stocks.new() -> Stocks { Stocks {} }
 
-pub fn Stocks.room_in_bin(self) -> Int { bin_capacity - @bin }
+pub fn Stocks.room_in_bin(self) -> Int { @bin_size - @bin }
 
 pub fn Stocks.take_from_pocket(edit self, kg: Int) {
   proved require 0 <= kg <= @pocket

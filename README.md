@@ -53,7 +53,8 @@ A request is a line of up to 256 bytes, and its reply is a line of JSON. All cal
 | `reset` | Clears an emergency stop, and leaves the hoist idle. Refused with `still_moving` or `motor_too_hot` |
 | `load KG` | Sets the weight of the loads that haven't been weighed yet, from 1 to 14000. It starts at 12000 |
 | `feed RATE` | Sets how fast the mine fills the station's 200-ton pocket, in whole tons an hour from 0 to 1000, or `unlimited`, as it starts |
-| `draw RATE` | Likewise for how fast the mill empties the dump's 300-ton bin |
+| `draw RATE` | Likewise for how fast the mill empties the dump's bin |
+| `bin_size KG` | Sets how much the bin holds, from 20000 to 2000000. It starts at 300000. Refused with `bin_too_full` if that wouldn't hold the ore that's in the bin, and any load that's on its way there |
 | `fault NAME on`, `fault NAME off` | Causes a failure, or repairs it |
 | `advance SECONDS` | Moves time on at once, by up to 3600 s, in steps of 0.1 |
 

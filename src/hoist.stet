@@ -11,7 +11,7 @@ import ./motor { Motor }
 import ./ore { Bucket, Ore }
 import ./ropes
 import ./shaft
-import ./stocks { Stocks }
+import ./stocks { BinSize, Stocks }
 import ./units { second }
 
 const proving_ramp = 100_000 / second
@@ -25,9 +25,10 @@ pub type Command =
   | set_load(LoadSetting)
   | set_feed(TonsPerHour?)
   | set_draw(TonsPerHour?)
+  | set_bin_size(BinSize)
   | set_fault(fault: Fault, is_on: Bool)
 
-pub type Refusal = tripped | still_moving | motor_too_hot
+pub type Refusal = tripped | still_moving | motor_too_hot | bin_too_full
 
 // How far the cycle has got. It's kept through any stop, so that `start` carries on from there.
 pub type Stage = weighing | winding | loading
@@ -147,7 +148,13 @@ pub fn Hoist.obey(edit self, command: Command) fails Refusal {
   // Only time moves the buckets or the ore, or cools the motor. So a command can't make the
   // standstill that it needs.
   claim @drum.position == old @drum.position and @drum.speed == old @drum.speed
-  claim @ore == old @ore and @stocks == old @stocks and @motor == old @motor
+  claim @ore == old @ore and @flask == old @flask and @motor == old @motor
+  claim @stocks.fed == old @stocks.fed and @stocks.pocket == old @stocks.pocket
+  claim @stocks.bin == old @stocks.bin and @stocks.drawn == old @stocks.drawn
+
+  // The bin has the size that was last accepted.
+  claim @stocks.bin_size
+    == if succeeds and command is :set_bin_size(size) { size } else { old @stocks.bin_size }
 
   // An emergency stop is never refused.
   claim if command is :emergency_stop { succeeds and @drum.brake is :tripped(_) }
@@ -160,7 +167,12 @@ pub fn Hoist.obey(edit self, command: Command) fails Refusal {
   // A reset does nothing to a hoist that hasn't tripped.
   claim if command is :reset and old @drum.brake is not :tripped(_) { identical(self, old self) }
 
-  claim if fails {
+  // A size is refused just when it wouldn't hold the ore that's in the bin or on its way there.
+  spec has_set_off = old @stage is :winding | :loading
+  spec coming = if has_set_off { (old @ore).aboard.get((old @next_to_load).partner()) } else { 0 }
+  claim if command is :set_bin_size(size) {
+    fails == (size < old @stocks.bin + coming)
+  } else if fails {
     old @drum.brake is :tripped(_) and command is :start | :reset
   }
 
@@ -177,6 +189,7 @@ pub fn Hoist.obey(edit self, command: Command) fails Refusal {
     :set_load(kg) => @load_setting = kg
     :set_feed(rate) => @feed.rate = rate
     :set_draw(rate) => @draw.rate = rate
+    :set_bin_size(size) => @set_bin_size(size)
     :set_fault(fault, true) => _ = @faults.push_unique(fault)
     :set_fault(fault, false) => @faults.retain(other => other != fault)
   }
@@ -193,6 +206,14 @@ fn Hoist.reset(edit self) {
 
   // A wrong count may be what caused the stop, so it's set again from the governor's dial.
   @counter = Counter(@drum.position)
+}
+
+// The hoist waits for room only at the station, so a load that has set off keeps the room it had.
+fn Hoist.set_bin_size(edit self, size: BinSize) {
+  on_its_way = if @stage is :weighing { 0 } else { @ore.aboard.get(@next_to_load.partner()) }
+  if size < @stocks.bin + on_its_way { fail Refusal.bin_too_full }
+
+  @stocks.resize_bin(size)
 }
 
 // ## Time

@@ -384,3 +384,133 @@ test "when the mine, the mill and a driver act together, each command counts" {
     expect (hoist_state(), stock("pocket_kg"), stock("draw_tph")) == ("idle", 197_854, 7)
   })
 }
+
+// ## The size of the bin
+
+fn fill_small_bin() {
+  command(["bin_size 100000", "draw 0", "start", "advance 3600"])
+}
+
+fn state_bin_and_aboard() -> (Text, Int, Int) {
+  (hoist_state(), stock("bin_kg"), ask("production").at("aboard_kg").int())
+}
+
+fn work_and_wait_for_room() -> (F64, F64) {
+  times = ask("times")
+  (times.at("working_s").float(), times.at("waiting_for_room_s").float())
+}
+
+test "a bad size changes nothing, and a good one changes only the size" {
+  with_server(() => {
+    before = `{"time_s":0.0,"feed_tph":null,"draw_tph":null,"fed_kg":200000,"pocket_kg":200000,`
+      + `"flask_kg":0,"bin_kg":0,"bin_size_kg":300000,"drawn_kg":0}`
+    expect send("office", "stocks") == before
+    for size in ["19999", "2000001", "50000.5", "unlimited"] {
+      expect send("driver", "bin_size {size}") == `{"error":"bad_argument"}`
+      expect send("office", "stocks") == before
+    }
+
+    for size in ["20000", "2000000"] {
+      expect send("driver", "bin_size {size}") == `{"ok":true,"time_s":0.0}`
+      expect send("office", "stocks") == before.replace("300000", size)
+    }
+  })
+}
+
+test "a smaller bin holds the hoist up sooner" {
+  with_server(() => {
+    fill_small_bin()
+    expect state_bin_and_aboard() == ("waiting_for_room", 95_709, 12_248)
+    expect ask("production").at("cycles").int() == 8
+    expect work_and_wait_for_room() == (1116.7, 2483.3)
+  })
+}
+
+test "a size with exactly the room for what's aboard ends a wait at once" {
+  with_server(() => {
+    fill_small_bin()
+    command(["bin_size 107956"])
+    expect hoist_state() == "waiting_for_room"
+    command(["bin_size 107957"])
+    expect (hoist_state(), stock("bin_kg")) == ("weighing", 95_709)
+
+    command(["advance 200"])
+    expect state_bin_and_aboard() == ("waiting_for_room", 107_957, 12_004)
+    expect cycle_numbered(9).at("ended_s").float() == 3737.7
+    expect times_of(cycle_numbered(9)) == [137.7, 2483.3, 0.0, 2483.3]
+    expect cycle_numbered(9).at("delivered_kg").int() == 12_248
+  })
+}
+
+test "a larger bin keeps the hoist working for longer" {
+  with_server(() => {
+    command(["bin_size 1000000", "draw 0", "start"])
+    for _ in 0..4 { command(["advance 3600"]) }
+    expect state_bin_and_aboard() == ("waiting_for_room", 996_485, 11_930)
+    expect ask("production").at("cycles").int() == 83
+    expect work_and_wait_for_room() == (12_814.1, 1585.9)
+  })
+}
+
+test "a size that's set during a wind gives the same run as one that was set at the start" {
+  queries = ["stocks", "production", "times"]
+  with_server(() => {
+    fill_small_bin()
+    expected = queries.map(query => send("office", query))
+    for connection in ["driver", "office"] { close(connection) }
+
+    scenarios.start(["--listen", "127.0.0.1:8090", "--rate", "0"])
+    command(["draw 0", "start", "advance 500"])
+    expect (hoist_state(), stock("bin_kg")) == ("winding", 35_928)
+    expect send("driver", "bin_size 100000") == `{"ok":true,"time_s":500.0}`
+    command(["advance 3100"])
+    expect queries.map(query => send("office", query)) == expected
+  })
+}
+
+test "a size lasts through a stop and a reset, and doesn't restart the hoist" {
+  with_server(() => {
+    fill_small_bin()
+    command(["estop", "bin_size 400000", "advance 10"])
+    expect hoist_state() == "tripped"
+    command(["reset", "advance 5"])
+    expect (hoist_state(), stock("bin_kg"), stock("bin_size_kg")) == ("idle", 95_709, 400_000)
+    command(["start"])
+    expect hoist_state() == "weighing"
+  })
+}
+
+test "the bin can shrink to the ore that's in it, and no further" {
+  with_server(() => {
+    fill_small_bin()
+    command(["bin_size 400000"])
+    before = send("office", "stocks")
+    expect send("driver", "bin_size 95708") == `{"error":"bin_too_full"}`
+    expect (hoist_state(), send("office", "stocks")) == ("weighing", before)
+
+    command(["bin_size 95709", "advance 200"])
+    expect state_bin_and_aboard() == ("waiting_for_room", 95_709, 12_248)
+  })
+}
+
+test "a load that's on its way keeps its room in the bin, even through a stop" {
+  (seconds, pause, shown) = each(
+    (1, "advance 0", "proving"),
+    (60, "advance 0", "winding"),
+    (60, "stop", "stopping"),
+    (1, "stop", "idle"),
+    (60, "estop", "tripped"),
+    (130, "advance 0", "loading"),
+  )
+  with_server(() => {
+    fill_small_bin()
+    command(["bin_size 400000", "advance {seconds}", pause])
+    expect hoist_state() == shown
+    expect send("driver", "bin_size 107956") == `{"error":"bin_too_full"}`
+    expect stock("bin_size_kg") == 400_000
+
+    command(["bin_size 107957", "advance 20", "reset", "start", "advance 200"])
+    expect (hoist_state(), stock("bin_kg")) == ("waiting_for_room", 107_957)
+    expect cycle_numbered(9).at("delivered_kg").int() == 12_248
+  })
+}

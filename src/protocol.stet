@@ -5,6 +5,7 @@ import ./hoist { Command }
 import ./landings { LoadSetting }
 import ./shaft
 import ./state { Step }
+import ./stocks { BinSize }
 import ./units { Meters, Seconds, millimeter }
 
 pub type Request = query(Query) | command(Command) | advance(Step)
@@ -39,6 +40,7 @@ pub fn parse(line: [u8]) -> Request {
     ["load", kg] => :command(:set_load(parse_load(kg) else fail BadRequest.bad_argument))
     ["feed", rate] => :command(:set_feed(parse_rate(rate)))
     ["draw", rate] => :command(:set_draw(parse_rate(rate)))
+    ["bin_size", kg] => :command(:set_bin_size(parse_size(kg) else fail BadRequest.bad_argument))
     ["fault", name, switch] => :command(parse_fault(name, switch) else fail BadRequest.bad_argument)
     ["advance", seconds] => :advance(parse_step(seconds) else fail BadRequest.bad_argument)
     else => fail BadRequest.unknown_request
@@ -54,6 +56,8 @@ fn parse_depth(word: Str) -> Int? {
 fn parse_number(word: Str) -> Size? { Size.of(try word.to_int()) }
 
 fn parse_load(word: Str) -> LoadSetting? { LoadSetting.of(try word.to_int()) }
+
+fn parse_size(word: Str) -> BinSize? { BinSize.of(try word.to_int()) }
 
 fn parse_rate(word: Str) -> TonsPerHour? {
   if word == "unlimited" { return none }

@@ -26,6 +26,14 @@ test "a rate is whole tons an hour up to 1000, or unlimited" {
   expect parse("{each("feed", "draw")} {rate}") fails :bad_argument
 }
 
+test "a bin's size is whole kilograms from 20,000 to 2,000,000" {
+  expect parse("bin_size 20000") == :command(:set_bin_size(20_000))
+  expect parse("bin_size 2000000") == :command(:set_bin_size(2_000_000))
+  size = each("19999", "2000001", "-300000", "50000.5", "unlimited", "99999999999999999999999")
+  expect parse("bin_size {size}") fails :bad_argument
+  expect parse(each("bin_size", "bin_size 50000 kg")) fails :unknown_request
+}
+
 test "time advances by whole ticks, up to an hour" {
   expect parse("advance 0.1") == :advance(1)
   expect parse("advance 3600") == :advance(36_000)

@@ -245,6 +245,9 @@ type Storekeeper {
   // The sum of each rate over all ticks so far, which is in 36ths of a kilogram.
   feed_offered: Int = 0,
   draw_asked: Int = 0,
+
+  // The bucket whose load has set off for the bin, until it has been tipped.
+  rising: Bucket? = none,
 }
 
 fn Storekeeper.watch_tick(edit self, edit simulation: State) {
@@ -256,7 +259,14 @@ fn Storekeeper.watch_tick(edit self, edit simulation: State) {
   before = production(simulation)
   simulation.advance(1)
   after = production(simulation)
-  weighed = if shown.state == "weighing" { status(simulation.hoist).weighed_kg } else { 0 }
+  now = status(simulation.hoist)
+  if shown.state == "weighing" {
+    @rising = if shown.a.depth_m > shown.b.depth_m { :a } else { :b }
+  }
+
+  if @kg_on_its_way(now) == 0 { @rising = none }
+
+  weighed = if shown.state == "weighing" { now.weighed_kg } else { 0 }
   @stocks.time_s += 0.1
   @stocks.pocket_kg -= weighed
   @stocks.flask_kg += weighed - (after.loaded_kg - before.loaded_kg)
@@ -267,8 +277,13 @@ fn Storekeeper.watch_tick(edit self, edit simulation: State) {
 
 fn Storekeeper.state_at_station(self, shown: Status) -> Text {
   lower = if shown.a.depth_m > shown.b.depth_m { shown.a } else { shown.b }
-  if @stocks.bin_kg + lower.aboard_kg > 300_000 { return "waiting_for_room" }
+  if @stocks.bin_kg + lower.aboard_kg > @stocks.bin_size_kg { return "waiting_for_room" }
   if @stocks.pocket_kg < shown.load_setting_kg { "waiting_for_ore" } else { "weighing" }
+}
+
+fn Storekeeper.kg_on_its_way(self, shown: Status) -> Int {
+  bucket = @rising else return 0
+  if bucket is :a { shown.a.aboard_kg } else { shown.b.aboard_kg }
 }
 
 fn Storekeeper.feed_and_draw(edit self) {
@@ -299,6 +314,9 @@ fn Storekeeper.count_time(edit self, shown: Str) {
 }
 
 fn Storekeeper.send_and_watch(edit self, edit simulation: State, command: Command, ticks: Int) {
+  needed = @stocks.bin_kg + @kg_on_its_way(status(simulation.hoist))
+  if command is :set_bin_size(size) and size >= needed { @stocks.bin_size_kg = size }
+
   // A refusal is a fair answer to a command at a random time.
   simulation.obey(command) catch _ {}
   if command is :set_feed(rate) { @stocks.feed_tph = rate }
@@ -319,6 +337,7 @@ test "the stocks, the times and the waits are those that a caller works out" (sh
   var keeper = Storekeeper {
     stocks: stock_report(simulation.hoist),
     times: time_report(simulation),
+    rising: simulation.hoist.next_to_load.partner(),
   }
 
   for shift in shifts {

@@ -35,6 +35,12 @@ pub fn Stocks.add_to_bin(edit self, kg: Int) {
   @bin += kg
 }
 
+pub fn Stocks.resize_bin(edit self, size: BinSize) {
+  proved require size >= @bin
+
+  @bin_size = size
+}
+
 // For one tick, the mine feeds the pocket and the mill draws from the bin.
 pub fn Stocks.feed_and_draw(edit self, edit feed: Flow, edit draw: Flow) {
   fed = feed.tick(most: pocket_capacity - @pocket)

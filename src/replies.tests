@@ -349,3 +349,40 @@ test "the stocks, the times and the waits are those that a caller works out" (sh
     keeper.send_and_watch(edit simulation, :start, 70 * second)
   }
 }
+
+// Generated sizes seldom come near what's in the bin, so these are chosen relative to it.
+type Margin = Int where -1000 <= it <= 30_000
+type Resizings = List<(Margin, TonsPerHour, Pause)> where it.size <= 8
+
+test "sizes that are close to what's in the bin give the stocks that a caller works out" (
+  resizings: Resizings,
+) {
+  var simulation = state_after(["bin_size 100000", "draw 0", "start", "advance 1200"])
+  var keeper = Storekeeper {
+    stocks: stock_report(simulation.hoist),
+    times: time_report(simulation),
+  }
+
+  for (margin, draw, pause) in resizings {
+    keeper.send_and_watch(edit simulation, :set_bin_size(keeper.stocks.bin_kg + margin), pause)
+    keeper.send_and_watch(edit simulation, :set_draw(draw / 2), 20 * second)
+  }
+}
+
+test "a bin that's shrunk as far as it can be at every tick of a cycle still takes the load" {
+  var simulation = state_after(["bin_size 100000", "draw 0", "start", "advance 1200"])
+  var keeper = Storekeeper {
+    stocks: stock_report(simulation.hoist),
+    times: time_report(simulation),
+  }
+
+  keeper.send_and_watch(edit simulation, :set_draw(each(0, 100)), 0)
+  keeper.send_and_watch(edit simulation, :set_bin_size(107_957), 1)
+  for _ in 0..150 * second {
+    least = keeper.stocks.bin_kg + keeper.kg_on_its_way(status(simulation.hoist))
+    expect simulation.obey(:set_bin_size(least - 1)) fails :bin_too_full
+    keeper.send_and_watch(edit simulation, :set_bin_size(least), 1)
+  }
+
+  expect simulation.hoist.ore.delivered == 107_957
+}

@@ -23,6 +23,11 @@ fn main() {
     // The mine holds it up for some of that time, and the mill for some.
     _ = ask(callers[0], if round % 10 == 3 { "feed 200" } else { "feed unlimited" })
     _ = ask(callers[0], if round % 10 == 7 { "draw 200" } else { "draw unlimited" })
+
+    // The largest bin fills in round 17, and can shrink again only once it's been emptied.
+    if round == 17 { _ = ask(callers[0], "bin_size 2000000") }
+    if round == 18 { check_full_bin(callers[0]) }
+    if round == 19 { _ = ask(callers[0], "bin_size 20000") }
     for caller in callers { caller.add("advance 3600\n".bytes) }
     for caller in callers { _ = read_reply(caller) }
     check_production(ask(callers[0], "production"))
@@ -30,6 +35,7 @@ fn main() {
   }
 
   if ask(callers[0], "status").at("time_s").float() != 5000.0 * 3600.0 { panic("time was lost") }
+  if ask(callers[0], "stocks").at("bin_size_kg").int() != 20_000 { panic("the size was lost") }
   check_times(ask(callers[0], "times"))
   page = ask(callers[0], "cycles")
   oldest = page.at("cycles").item(0).at("number").int()
@@ -56,6 +62,14 @@ fn check_stocks(stocks: json.Tree, production: json.Tree) {
   }
 
   if above != production.at("delivered_kg").int() { panic("delivered ore was lost") }
+  if stocks.at("bin_kg").int() > stocks.at("bin_size_kg").int() { panic("the bin overflowed") }
+}
+
+fn check_full_bin(caller: net.Conn) {
+  if ask(caller, "stocks").at("bin_kg").int() < 1_980_000 { panic("the largest bin didn't fill") }
+  if ask(caller, "bin_size 20000").at("error").text() != "bin_too_full" {
+    panic("a full bin was shrunk")
+  }
 }
 
 fn check_times(times: json.Tree) {

@@ -93,6 +93,8 @@ pub type Hoist {
   claim every method except [obey, reset] {
     if old @drum.brake is :tripped(_) { @drum.brake == old @drum.brake }
   }
+  // The bin's size lasts until a caller sets another.
+  claim every method except [obey, set_bin_size] { @stocks.bin_size == old @stocks.bin_size }
 
 // How much of the load at the station has been poured.
 pub spec fn Hoist.poured(self) -> Int {
@@ -155,6 +157,9 @@ pub fn Hoist.obey(edit self, command: Command) fails Refusal {
   // The bin has the size that was last accepted.
   claim @stocks.bin_size
     == if succeeds and command is :set_bin_size(size) { size } else { old @stocks.bin_size }
+
+  // Setting it changes nothing else, so it can't restart an idle or tripped hoist.
+  claim if command is :set_bin_size(_) { identical(self, Hoist { ..old self, stocks: @stocks }) }
 
   // An emergency stop is never refused.
   claim if command is :emergency_stop { succeeds and @drum.brake is :tripped(_) }

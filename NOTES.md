@@ -30,7 +30,7 @@
 - A wait changes none of a seed's loads. A load that's cut short may change the later ones, as a `load` command may.
 - The station's pocket holds 200,000 kg and starts full, and weighing moves a whole load from it to the flask. The dump's bin holds 300,000 kg until a size is set, starts empty, and gets delivered ore but not spilled ore.
 - A new `bin_size` counts at once, so it can begin or end a wait, and it lasts through any stop or reset. It's refused if it's less than what's in the bin plus what's still aboard of a load that's on its way. Exactly enough is enough, and what the mill might draw meanwhile isn't counted on.
-- A load is on its way from when its partner's load is weighed until it has all been tipped, even if the hoist is stopped or tripped meanwhile. Before that, a size that leaves no room for it is accepted, and it waits at the station.
+- A load is on its way from when the next load is weighed until it has all been tipped, even if the hoist is stopped or tripped meanwhile. Before that, a size that leaves no room for it is accepted, and it waits at the station.
 - `feed` fills the pocket and `draw` empties the bin at the end of every tick, after the hoist has acted and whatever its state. A tick's share is RATE/36 kg, or all that's possible if it's `unlimited`. What the pocket can't take, or the bin can't give, isn't counted or made up later.
 - Whole kilograms flow. The fraction carries over, even if the pocket is full or the bin is empty, and across any change of rate, including a spell of `unlimited`.
 - A hoist that would weigh is `waiting_for_room` if the bin can't take all that's aboard the bucket at the station, or else `waiting_for_ore` if the pocket has less than the load setting. Exactly enough is enough, and a new `load` counts at once.

@@ -104,6 +104,7 @@ These hold for any seed, commands and faults.
 **Stocks and waiting**
 - Every kilogram fed is in the pocket, in the flask or loaded, and every kilogram delivered is in the bin or drawn. `stocks` gives those figures.
 - Neither the pocket nor the bin ever has less than nothing or more than it holds. Once a load is on its way, the bin has room for it, and all that's tipped within 2 m of the dump is delivered.
+- `stocks` gives the size of bin that the hoist is going by, which is the last that was accepted. Setting it moves no ore and restarts no idle or tripped hoist. A size in range is refused just when it's less than the ore that's in the bin or on its way there.
 - The hoist waits just when it would weigh and room or ore is short, and for room if both are. Meanwhile its brake is on, its motor is off, and it uses none of the seed's numbers. Once neither is short, it weighs at the next tick. Only a command restarts an idle or tripped hoist.
 - The five parts of `times` add up to `time_s`. Each of its two waits equals that of all cycles, with the one under way. A cycle's waits together are never more than its `delay_s`.
 

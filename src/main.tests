@@ -517,12 +517,11 @@ test "a load that's on its way keeps its room in the bin, even through a stop" {
 
 test "when the bin shrinks just as a load would set off, only one of them gets the room" {
   with_server(() => {
-    fill_small_bin()
-    command(["bin_size 400000"])
-    requests = ["bin_size 100000", "advance 0.1"]
+    command(["bin_size 20000", "draw 0", "start", "advance 170", "bin_size 400000"])
+    requests = ["bin_size 20000", "advance 0.1"]
     answers = simulate(only: [], () => tasks.map_index(2, i => send("caller-{i}", requests[i])))
-    if answers[0] == `{"ok":true,"time_s":3600.0}` {
-      expect (hoist_state(), stock("bin_size_kg")) == ("waiting_for_room", 100_000)
+    if answers[0] == `{"ok":true,"time_s":170.0}` {
+      expect (hoist_state(), stock("bin_size_kg")) == ("waiting_for_room", 20_000)
     } else {
       expect answers[0] == `{"error":"bin_too_full"}`
       expect (hoist_state(), stock("bin_size_kg")) == ("proving", 400_000)

@@ -89,7 +89,9 @@ These hold for any seed, commands and faults.
 - It's never off while a bucket is too fast to stop in the remaining shaft, which trips an emergency stop. Only an emergency stop applies it at over 2 cm/s.
 - No bucket ever goes past the top or the bottom of the shaft, or is stopped dead: the speed changes by less than 1 m/s in a tick.
 - An emergency stop slows the hoist at every tick until it's at rest. It keeps its cause until a `reset` at a standstill, which doesn't restart the hoist.
-- `estop` is never refused. A `reset` at a standstill clears a stop, unless the motor is overheated. No command but `advance` moves a bucket or any ore, and one that the hoist refuses changes nothing.
+- The hoist never refuses an `estop` that reaches it. But a full server turns a new caller away, whatever it sends.
+- A `reset` at a standstill clears a stop, unless the motor is overheated.
+- No command but `advance` moves a bucket or any ore, and one that the hoist refuses changes nothing.
 - The motor is overheated from when it reaches 155 °C until it's down to 130 °C. The hoist is tripped for all of that time, whatever first stopped it.
 - `status` says truly whether the brake is off, and which cause is latched.
 
@@ -98,14 +100,16 @@ These hold for any seed, commands and faults.
 
 **Ore and cycles**
 - The kilograms loaded always equal those aboard, delivered and spilled, and `production` gives those totals. Ore is poured and tipped only at a standstill, with the brake set.
-- The finished cycles' weighed, delivered and spilled kilograms, with those of the two loads still in hand, add up to the totals. No cycle delivers more than was weighed for it.
+- The finished cycles' kilograms, with those of the loads that are still under way, add up to the totals loaded, delivered and spilled. No cycle delivers more than was weighed for it.
 - The buckets take turns, and each cycle begins as the one before it ends. The `cycle_s` and `delay_s` of all cycles, with the one under way, add up to the time since the first began. `wind_s` is never more than `cycle_s`.
 
 **Stocks and waiting**
 - Every kilogram fed is in the pocket, in the flask or loaded, and every kilogram delivered is in the bin or drawn. `stocks` gives those figures.
-- Neither the pocket nor the bin ever has less than nothing or more than it holds. Once a load is on its way, the bin has room for it, and all that's tipped within 2 m of the dump is delivered.
-- `stocks` gives the size of bin that the hoist is going by, which is the last that was accepted. Setting it moves no ore and restarts no idle or tripped hoist. A size in range is refused just when it's less than the ore that's in the bin or on its way there.
-- The hoist waits just when it would weigh and room or ore is short, and for room if both are. Meanwhile its brake is on, its motor is off, and it uses none of the seed's numbers. Once neither is short, it weighs at the next tick. Only a command restarts an idle or tripped hoist.
+- Neither the pocket nor the bin ever has less than nothing or more than it holds. All that's tipped within 2 m of the dump is delivered.
+- The bin always has room for a load that's on its way there. A load is on its way from when the next one is weighed until it has all been tipped.
+- `stocks` gives the size of bin that the hoist is going by, which is the last that was accepted. Setting it moves no ore and restarts no idle or tripped hoist. A size in range is refused if, and only if, it's less than the ore that's in the bin or on its way there.
+- A hoist that's ready to weigh waits if the bin has no room for the load that's aboard, or else if the pocket has less than the load setting. It waits at no other time, and weighs within a tick (0.1 s) once it has both.
+- While it waits, its brake is on, its motor is off, and it makes no random choices. Time alone never restarts an idle or tripped hoist, even if ore or room comes.
 - The five parts of `times` add up to `time_s`. Each of its two waits equals that of all cycles, with the one under way. A cycle's waits together are never more than its `delay_s`.
 
 **The lists**
@@ -116,11 +120,12 @@ These hold for any seed, commands and faults.
 These are only tested.
 - **The physics.** The proofs take the formulas for imbalance, stretch and heat as given.
 - **That a healthy hoist delivers its ore, keeps to its speed limits and never trips by itself.** It's proved only that the speed which the drive aims for is under the limits for the counted depth and for the motor. A caller can overheat a healthy motor, as NOTES.md explains.
+- **What `start`, `stop`, `load`, `feed`, `draw` and `fault` do.** The rules above hold for them. But it isn't proved that `stop` stops the hoist, that a setting takes effect, or that none of them but `start` starts an idle hoist.
 - **Which cause each failure trips for,** at what threshold, and that the hoist can then be put back to work.
 - **That ore flows at the rates that were set,** at the end of every tick. One tick's share and its carried fraction are proved. `stocks` is compared with a model at every tick.
 - **Which time counts as work, winding, waiting or another delay,** and a cycle's top speed. Both lists, and `times`, are compared with models that poll `status` at every tick.
 - **The other fields of the replies,** and the names of all of them. Whole replies are compared with samples.
-- **All that's around the simulation:** the options, that a seed repeats its run, the clock, reading requests, sending replies, a full server, and callers that act together.
+- **All that's around the simulation:** the options, that a seed repeats its run, the clock, reading requests and handing them to the hoist, sending replies, a full server, and callers that act together.
 
 It's checked at run time, and not proved, that numbers such as the totals and the temperature fit in 64 bits.
 

@@ -528,3 +528,58 @@ test "when the bin shrinks just as a load would set off, only one of them gets t
     }
   })
 }
+
+// ## A wind that ends in the wrong place
+
+// The counter slips for this many seconds, after the last marker of the first load's wind.
+fn slip_for(seconds: Str) {
+  command(["start", "advance 133.6", "fault slipping_counter on", "advance {seconds}"])
+  command(["fault slipping_counter off", "advance 200"])
+}
+
+test "a bucket that comes to rest below the station trips the hoist, and no ore is moved" {
+  with_server(() => {
+    slip_for("3")
+    expect send("office", "trips")
+      == `{"total":1,"trips":[{"number":1,"time_s":141.8,"cause":"off_landing",`
+        + `"a_depth_m":-0.962,"b_depth_m":1201.007,"speed_mps":0.000}]}`
+    production = ask("production")
+    fields = ["loaded_kg", "aboard_kg", "delivered_kg", "spilled_kg"]
+    expect fields.map(field => production.at(field).int()) == [12_146, 12_111, 0, 35]
+    expect stock("flask_kg") == 11_912
+    expect send("driver", "start") == `{"error":"tripped"}`
+  })
+}
+
+test "after that stop, the hoist proves its motor and carries on with the same loads" {
+  with_server(() => {
+    slip_for("3")
+    command(["reset", "start"])
+    expect hoist_state() == "proving"
+    command(["advance 200"])
+    expect (ask("cycles").at("total").int(), ask("trips").at("total").int()) == (2, 1)
+    expect cycle_numbered(1).at("delivered_kg").int() == 12_111
+    fields = ["weighed_kg", "delivered_kg", "spilled_kg"]
+    expect fields.map(field => cycle_numbered(2).at(field).int()) == [11_912, 11_871, 41]
+  })
+}
+
+// B rests at 1,199.583 m, and its load takes it to 1,200.706 m.
+test "a bucket that its load leaves just within the chute's reach is loaded" {
+  with_server(() => {
+    slip_for("0.2")
+    expect send("office", "trips") == `{"total":0,"trips":[]}`
+    expect cycle_numbered(2).at("delivered_kg").int() == 11_871
+  })
+}
+
+// B would sink to 1,200.773 m.
+test "a bucket that its load would take just out of the chute's reach trips the hoist" {
+  with_server(() => {
+    slip_for("0.3")
+    page = ask("trips")
+    trip = page.at("trips").item(0)
+    expect (page.at("total").int(), trip.at("cause").text()) == (1, "off_landing")
+    expect (trip.at("time_s").float(), trip.at("b_depth_m").float()) == (141.1, 1199.65)
+  })
+}

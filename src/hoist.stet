@@ -90,6 +90,13 @@ pub type Hoist {
       drum.holds(@motor.force, @imbalance())
     }
   }
+  // No ore is poured or tipped with a bucket out of its landing's reach, even as the ropes stretch.
+  claim every method {
+    if @ore != old @ore {
+      landings.are_in_reach(old @next_to_load, old @drum.position, (old @ore).aboard)
+        and landings.are_in_reach(old @next_to_load, @drum.position, @ore.aboard)
+    }
+  }
   claim every method except [obey, reset] {
     if old @drum.brake is :tripped(_) { @drum.brake == old @drum.brake }
   }

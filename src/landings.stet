@@ -40,6 +40,12 @@ pub proof fn stays_at_chute(bucket: Bucket, weighed: Size, at: Position, payload
   claim (ropes.depth(bucket, at, payloads) - station_depth).abs() <= chute_reach
 }
 
+// The lower bucket is within 0.75 m of the station, and its partner within 2 m of the dump.
+pub spec fn are_in_reach(lower: Bucket, position: Position, payloads: ore.Payloads) -> Bool {
+  (ropes.depth(lower, position, payloads) - 1200 * meter).abs() <= 750 * millimeter
+    and ropes.depth(lower.partner(), position, payloads).abs() <= 2 * meter
+}
+
 // For one tick, pours from the flask into the lower bucket, and tips its partner.
 pub fn transfer(
   edit stock: Ore,

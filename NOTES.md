@@ -16,6 +16,7 @@
 10. The five parts of `times` add up to `time_s`, and its waits equal those of all cycles, with the one under way.
 11. `stocks` always gives the size of bin that the hoist is going by.
 12. Setting the bin's size moves no ore.
+13. No ore is ever poured or tipped with a bucket out of its landing's reach, and a hoist that has had no fault never trips for that.
 
 ## Other rules
 - The hoist starts idle, cool and empty, with bucket A at the station. Time moves in ticks of 0.1 s. A ton is 1,000 kg.
@@ -36,7 +37,8 @@
 - A hoist that would weigh is `waiting_for_room` if the bin can't take all that's aboard the bucket at the station, or else `waiting_for_ore` if the pocket has less than the load setting. Exactly enough is enough, and a new `load` counts at once.
 - A waiting hoist has its brake set and its motor off, and carries on by itself. `stop` and `estop` act as if it were weighing. Ore or room never restarts an idle or tripped hoist.
 - A bucket stops above the station by half of the stretch that its load will cause.
-- About 0.3% of each load is spilled at the chute. So is whatever is over 14,000 kg, poured with the bucket over 0.75 m from the station, or tipped over 2 m from the dump.
+- About 0.3% of each load is spilled at the chute. So is whatever is over 14,000 kg.
+- The station's reach is 0.75 m, and the dump's is 2 m. When a wind ends, the lower bucket has to be in reach both empty and with its weighed load aboard (14,000 kg at most), or the hoist trips in that tick. After `reset` and `start`, it proves its motor, winds to the right place, and carries on with the same loads.
 - A healthy counter drifts by up to 0.1%, differently in each cycle. It's corrected as bucket A passes 10, 100, 350, 600, 850, 1,100 and 1,190 m.
 - A reset also puts the counter right and clears `last_marker`, but repairs no fault. It does nothing if the hoist hasn't tripped.
 - A stuck or runaway drive ignores `stop`, but not `estop`.

@@ -75,6 +75,7 @@ In `stocks`, `fed_kg` includes the 200,000 that the pocket starts with, and `fla
 | `torque_not_proved` | The motor couldn't hold the imbalance within 8 s | `fault weak_motor on`, at a landing |
 | `torque_lost` | The motor can no longer hold the imbalance | `fault weak_motor on`, early in a wind |
 | `marker_mismatch` | The counter was over 2 m out at a marker | `fault slipping_counter on` |
+| `off_landing` | A wind ended with the lower bucket over 0.75 m from the station, or where its load would take it that far | `fault slipping_counter on`, in a wind's last 10 m |
 | `motor_overheated` | The motor reached 155 °C | `fault failed_fan on` |
 | `operator` | A caller asked | `estop` |
 
@@ -100,12 +101,13 @@ These hold for any seed, commands and faults.
 
 **Ore and cycles**
 - The kilograms loaded always equal those aboard, delivered and spilled, and `production` gives those totals. Ore is poured and tipped only at a standstill, with the brake set.
+- Ore is poured and tipped only with the lower bucket within 0.75 m of the station, and its partner within 2 m of the dump. A stop for `off_landing` moves no ore, and happens only if the counter is over 4 cm out.
 - The finished cycles' kilograms, with those of the loads that are still under way, add up to the totals loaded, delivered and spilled. No cycle delivers more than was weighed for it.
 - The buckets take turns, and each cycle begins as the one before it ends. The `cycle_s` and `delay_s` of all cycles, with the one under way, add up to the time since the first began. `wind_s` is never more than `cycle_s`.
 
 **Stocks and waiting**
 - Every kilogram fed is in the pocket, in the flask or loaded, and every kilogram delivered is in the bin or drawn. `stocks` gives those figures.
-- Neither the pocket nor the bin ever has less than nothing or more than it holds. All that's tipped within 2 m of the dump is delivered.
+- Neither the pocket nor the bin ever has less than nothing or more than it holds. All that's tipped is delivered.
 - The bin always has room for a load that's on its way there. A load is on its way from when the next one is weighed until it has all been tipped.
 - `stocks` gives the size of bin that the hoist is going by, which is the last that was accepted. Setting it moves no ore and restarts no idle or tripped hoist. A size in range is refused if, and only if, it's less than the ore that's in the bin or on its way there.
 - A hoist that's ready to weigh waits if the bin has no room for the load that's aboard, or else if the pocket has less than the load setting. It waits at no other time, and weighs within a tick (0.1 s) once it has both.
@@ -119,7 +121,7 @@ These hold for any seed, commands and faults.
 
 These are only tested.
 - **The physics.** The proofs take the formulas for imbalance, stretch and heat as given.
-- **That a healthy hoist delivers its ore, keeps to its speed limits and never trips by itself.** It's proved only that the speed which the drive aims for is under the limits for the counted depth and for the motor. A caller can overheat a healthy motor, as NOTES.md explains.
+- **That a healthy hoist delivers its ore, keeps to its speed limits and never trips by itself.** It's proved only that the speed which the drive aims for is under the limits for the counted depth and for the motor. That a healthy counter ends each wind near enough to avoid `off_landing` is only tested. A caller can overheat a healthy motor, as NOTES.md explains.
 - **What `start`, `stop`, `load`, `feed`, `draw` and `fault` do.** The rules above hold for them. But it isn't proved that `stop` stops the hoist, that a setting takes effect, or that none of them but `start` starts an idle hoist.
 - **Which cause each failure trips for,** at what threshold, and that the hoist can then be put back to work.
 - **That ore flows at the rates that were set,** at the end of every tick. One tick's share and its carried fraction are proved. `stocks` is compared with a model at every tick.

@@ -15,6 +15,7 @@ pub type Cause =
   | torque_not_proved
   | torque_lost
   | marker_mismatch
+  | off_landing
   | motor_overheated
   | operator
 

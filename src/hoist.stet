@@ -72,6 +72,10 @@ pub type Hoist {
     :winding => @flask == @weighed
     :loading => @flask <= @weighed
   }
+  // A bucket is loaded only at rest, and where it can take its whole load.
+  claim if @stage is :loading {
+    @drum.speed == 0 and landings.can_load(@next_to_load, @drum.position, @weighed)
+  }
   // A bucket descends empty, so no ore is carried over from one load to the next.
   claim @ore.aboard.get(@next_to_load) <= @poured()
 
@@ -250,10 +254,18 @@ pub fn Hoist.tick(edit self) {
       and (@drum.speed == 0 or @drum.speed.abs() < (old @drum.speed).abs())
   }
 
-  // Whatever the bin holds, all that's tipped within 2 m of the dump is delivered.
+  // Whatever the bin holds, all that's tipped is delivered.
   spec rising = (old @next_to_load).partner()
-  claim if (old self).depth(rising).abs() <= 2 * units.meter {
-    @ore.delivered + @ore.aboard.get(rising) == old @ore.delivered + (old @ore).aboard.get(rising)
+  claim @ore.delivered + @ore.aboard.get(rising)
+    == old @ore.delivered + (old @ore).aboard.get(rising)
+
+  // A stop for `off_landing` keeps the loads, and leaves the wind to be finished. It takes a
+  // counter that's over 4 cm out.
+  claim if @drum.brake == :tripped(:off_landing) and old @drum.brake is not :tripped(_) {
+    @ore == old @ore
+      and @flask == old @flask
+      and @stage is :winding
+      and (@counter.position - @drum.position).abs() > 40 * units.millimeter
   }
 
   // A waiting hoist rests, and uses none of the seed's numbers. It needs no command to carry on.
@@ -352,14 +364,21 @@ fn Hoist.wind(edit self) {
 
   has_arrived = drive.has_arrived(@counter.position, @target())
   if has_arrived or not @is_started { @drum.park() }
-  if has_arrived and @drum.brake is :set { @stage = :loading }
+  if not has_arrived or @drum.brake is not :set { return }
+
+  // The counter may have slipped since the last marker, so this goes by where the bucket really is.
+  if landings.can_load(@next_to_load, @drum.position, @weighed) {
+    @stage = :loading
+  } else {
+    @drum.trip(:off_landing)
+  }
 }
 
 fn Hoist.load_and_tip(edit self) {
   proved require @stage is :loading
 
   delivered_before = @ore.delivered
-  landings.transfer(edit @ore, edit @flask, @next_to_load, @drum.position, edit @rng)
+  landings.transfer(edit @ore, edit @flask, @next_to_load, edit @rng)
   @stocks.add_to_bin(@ore.delivered - delivered_before)
 
   upper = @next_to_load.partner()

@@ -126,7 +126,7 @@ test "no ordinary orders make a healthy hoist speed or trip" (seed: Int, orders:
       hoist.tick()
       expect hoist.is_within_limits()
       if hoist.activity() is :loading {
-        // This is what landings.stays_at_chute needs.
+        // This is proved to be near enough for landings.can_load.
         expect (hoist.drum.position - hoist.target()).abs() <= 50 * units.millimeter
       }
     }
@@ -143,6 +143,27 @@ test "after an emergency stop at any depth, a healthy hoist finishes its wind wi
   hoist.run_until(now => not now.is_within_limits() or now.next_to_load is :a)
   expect hoist.is_within_limits()
   expect hoist.ore.delivered == load
+}
+
+type Halts = List<(Pause, Bool)> where it.size <= 20
+
+test "a hoist that has had no fault is never off its landing, however it's stopped and restarted" (
+  seed: Int,
+  load: LoadSetting,
+  halts: Halts,
+) {
+  var hoist = Hoist(seed)
+  for command in [Command.set_load(load), :start] { hoist.obey(command) }
+  for (pause, is_emergency) in halts {
+    hoist.run_for(pause)
+    hoist.obey(if is_emergency { :emergency_stop } else { :stop })
+    hoist.run_until(now => now.drum.speed == 0)
+    expect hoist.drum.trip_cause() != :off_landing
+    for command in [Command.reset, :start] { hoist.obey(command) }
+  }
+
+  hoist.run_for(5 * minute)
+  expect hoist.drum.trip_cause() is none
 }
 
 test "a warm hoist keeps to its limits when it's stopped and started every few seconds" {
@@ -231,6 +252,7 @@ const failures: List<(Fault, Int, drum.Cause)> = [
   (:runaway_drive, 600, :overspeed),
   (:stuck_drive, 3, :overwind),
   (:slipping_counter, 500, :marker_mismatch),
+  (:slipping_counter, 3, :off_landing),
   (:weak_motor, 1200, :torque_not_proved),
   (:weak_motor, 900, :torque_lost),
 ]
@@ -327,18 +349,18 @@ test "a sticky gate overfills the bucket, and the excess is spilled" {
   expect (hoist.ore.aboard.a, hoist.ore.spilled) == (14_000, hoist.weighed - 14_000)
 }
 
-test "a counter that slips after the last marker stops the bucket low, and ore misses it" {
-  var hoist = lifted_to(3 * meter)
-  hoist.obey(:set_fault(:slipping_counter, true))
-  hoist.run_until(now => now.next_to_load is :a)
-  expect hoist.ore.spilled > 5000
-}
-
-test "ore that's tipped away from the dump doesn't reach the bin" {
+test "a counter that's wrong after the last marker trips the hoist, whether it's high or low" {
   var hoist = lifted_to(9 * meter)
-  hoist.counter = Counter(hoist.drum.position - 3 * meter)
+  hoist.counter = Counter(hoist.drum.position + each(-3, -1, 1) * meter)
+  (stock, flask) = (hoist.ore, hoist.flask)
+  hoist.run_for(minute)
+  expect hoist.drum.trip_cause() == :off_landing
+  expect (hoist.ore, hoist.flask) == (stock, flask)
+
+  for command in [Command.reset, :start] { hoist.obey(command) }
   hoist.run_until(now => now.next_to_load is :a)
-  expect (hoist.ore.aboard.a, hoist.stocks.bin, hoist.stocks.drawn) == (0, 0, 0)
+  expect hoist.ore.delivered == stock.aboard.a
+  expect hoist.ore.spilled < 150
 }
 
 test "whatever callers do, the hoist can be repaired and put back to work" (

@@ -16,9 +16,8 @@ const tip_rate = 1200 / second
 // Even at the chute, one kilogram in this many misses the bucket.
 const dribble_ratio = 300
 
-// How far from its landing a bucket can be and still catch the ore, or hit the bin.
+// How far from the station a bucket can be and still catch the ore.
 const chute_reach = 750 * millimeter
-const bin_reach = 2 * meter
 
 // Fills the weighing flask, and returns what it holds. Its gate is accurate to 3%.
 pub fn weigh_load(setting: LoadSetting, edit rng: random.Rng) -> Size {
@@ -33,12 +32,22 @@ pub fn loading_position(bucket: Bucket, weighed: Size) -> Int {
   ropes.position_for(bucket, station_depth - allowance)
 }
 
-// A bucket that stops within 5 cm of that position stays at the chute from empty to full.
-pub proof fn stays_at_chute(bucket: Bucket, weighed: Size, at: Position, payloads: ore.Payloads) {
-  require (at - loading_position(bucket, weighed)).abs() <= 50 * millimeter
-  require payloads.get(bucket) <= weighed
-  claim (ropes.depth(bucket, at, payloads) - station_depth).abs() <= chute_reach
+// Whether a bucket that has stopped here is at the chute, both empty and with its load aboard.
+pub fn can_load(bucket: Bucket, position: Position, weighed: Size) -> Bool {
+  // Then both buckets stay in reach for as long as the loading takes.
+  claim every payloads: ore.Payloads {
+    if result and payloads.get(bucket) <= weighed { are_in_reach(bucket, position, payloads) }
+  }
+
+  // It's enough to stop within 5 cm of the right place.
+  claim if (position - loading_position(bucket, weighed)).abs() <= 50 * millimeter { result }
+
+  empty_depth = ropes.paid_out(bucket, position)
+  loaded_depth = empty_depth + ropes.stretch(empty_depth, min(weighed, ore.bucket_capacity))
+  is_at_chute(empty_depth) and is_at_chute(loaded_depth)
 }
+
+fn is_at_chute(depth: Int) -> Bool { (depth - station_depth).abs() <= chute_reach }
 
 // The lower bucket is within 0.75 m of the station, and its partner within 2 m of the dump.
 pub spec fn are_in_reach(lower: Bucket, position: Position, payloads: ore.Payloads) -> Bool {
@@ -47,26 +56,13 @@ pub spec fn are_in_reach(lower: Bucket, position: Position, payloads: ore.Payloa
 }
 
 // For one tick, pours from the flask into the lower bucket, and tips its partner.
-pub fn transfer(
-  edit stock: Ore,
-  edit flask: Size,
-  lower: Bucket,
-  position: Position,
-  edit rng: random.Rng,
-) {
+pub fn transfer(edit stock: Ore, edit flask: Size, lower: Bucket, edit rng: random.Rng) {
   // All that leaves the flask is counted as loaded.
   claim stock.loaded + flask == old stock.loaded + old flask
 
   poured = min(flask, pour_rate)
-  is_at_chute = (ropes.depth(lower, position, stock.aboard) - station_depth).abs() <= chute_reach
   dribble = if rng.below(dribble_ratio) < poured { 1 } else { 0 }
-  stock.pour(lower, poured, missed: if is_at_chute { dribble } else { poured })
+  stock.pour(lower, poured, missed: dribble)
   flask -= poured
-
-  upper = lower.partner()
-  stock.tip(
-    upper,
-    tip_rate,
-    is_at_bin: ropes.depth(upper, position, stock.aboard).abs() <= bin_reach,
-  )
+  stock.tip(lower.partner(), tip_rate)
 }

@@ -1,6 +1,6 @@
-fn load(edit stock: Ore, bucket: Bucket, position: Position, kg: Size) {
+fn load(edit stock: Ore, bucket: Bucket, kg: Size) {
   var flask: Size = kg, rng = random.new(1)
-  while flask > 0 { transfer(edit stock, edit flask, bucket, position, edit rng) }
+  while flask > 0 { transfer(edit stock, edit flask, bucket, edit rng) }
 }
 
 test "a weighed load is within 3% of the setting" (setting: LoadSetting, seed: u8) {
@@ -12,7 +12,8 @@ test "a weighed load is within 3% of the setting" (setting: LoadSetting, seed: u
 test "with the allowance for stretch, only a dribble is spilled" {
   bucket = each(Bucket.all)
   var stock = Ore()
-  load(edit stock, bucket, loading_position(bucket, 14_000), 14_000)
+  expect can_load(bucket, loading_position(bucket, 14_000), 14_000)
+  load(edit stock, bucket, 14_000)
   expect stock.loaded == 14_000
   expect 0 < stock.spilled < 70
 }
@@ -24,10 +25,7 @@ test "about 0.3% is spilled at the chute, whatever the size of the loads" (
   var stock = Ore(), rng = random.new(seed), bucket = Bucket.a
   while stock.loaded < 1_000_000 {
     var flask: Size = kg
-    while flask > 0 {
-      transfer(edit stock, edit flask, bucket, loading_position(bucket, kg), edit rng)
-    }
-
+    while flask > 0 { transfer(edit stock, edit flask, bucket, edit rng) }
     bucket = bucket.partner()
   }
 
@@ -35,33 +33,32 @@ test "about 0.3% is spilled at the chute, whatever the size of the loads" (
 }
 
 // About 7,950 kg stretches the rope by the chute's reach.
-test "without it, the bucket sinks away from the chute and the rest of the load is spilled" {
-  var stock = Ore()
-  load(edit stock, :a, station_depth, 12_000)
-  expect 7950 < stock.aboard.a <= 8050
-  expect stock.spilled == 12_000 - stock.aboard.a
+test "without the allowance, a heavy load would sink its bucket away from the chute" {
+  bucket = each(Bucket.all)
+  position = ropes.position_for(bucket, station_depth)
+  expect can_load(bucket, position, 7900)
+  expect not can_load(bucket, position, each(8000, 12_000))
 }
 
-test "one bucket is tipped while its partner is loaded, and delivers only if it's at the bin" {
+test "one bucket is tipped while its partner is loaded" {
   var stock = Ore()
   stock.pour(:b, 5000, missed: 0)
-  (depth, delivered) = each((2 * meter - 20 * millimeter, 5000), (3 * meter, 0))
-  load(edit stock, :a, ropes.position_for(:b, depth), 12_000)
-  expect (stock.aboard.b, stock.delivered) == (0, delivered)
+  load(edit stock, :a, 12_000)
+  expect (stock.aboard.b, stock.delivered) == (0, 5000)
 }
 
-test "a bucket catches ore up to 0.75 m above or below the station" {
-  (offset, should_catch) = each((750 * millimeter, true), (751 * millimeter, false))
-  var stock = Ore()
-  load(edit stock, :a, station_depth + each(1, -1) * offset, 100)
-  expect (stock.aboard.a > 0) == should_catch
+// By hand, 14,000 kg * 9.81 * 1,249.43 m / 130 MN is 1.31997 m.
+test "a bucket may be 0.75 m above the station when it's empty, and 0.75 m below when it's full" {
+  (offset, is_allowed) = each((-751, false), (-750, true), (-570, true), (-569, false))
+  bucket = each(Bucket.all)
+  position = ropes.position_for(bucket, station_depth + offset * millimeter)
+
+  // What overflows the bucket doesn't stretch the rope.
+  expect can_load(bucket, position, each(14_000, 18_000)) == is_allowed
 }
 
-// The 100 kg stretch the rope by less than a millimeter.
-test "a bucket delivers up to 2 m above or below the dump" {
-  (offset, delivered) = each((1999 * millimeter, 100), (2001 * millimeter, 0))
-  var stock = Ore()
-  stock.pour(:b, 100, missed: 0)
-  load(edit stock, :a, ropes.position_for(:b, each(1, -1) * offset), 100)
-  expect (stock.aboard.b, stock.delivered) == (0, delivered)
+// The 1 kg stretches the rope by less than a millimeter.
+test "even the smallest load has to be within 0.75 m of the station" {
+  (offset, is_allowed) = each((749 * millimeter, true), (751 * millimeter, false))
+  expect can_load(:a, station_depth + each(1, -1) * offset, 1) == is_allowed
 }

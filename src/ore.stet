@@ -58,15 +58,14 @@ pub fn Ore.pour(edit self, bucket: Bucket, kg: Int, missed: Int) {
   @spilled += kg - caught
 }
 
-// Tips up to `most` out of a bucket. It's delivered only if the bucket is at the bin.
-pub fn Ore.tip(edit self, bucket: Bucket, most: Size, is_at_bin: Bool) {
-  claim @loaded == old @loaded
+// Tips up to `most` out of a bucket, and into the bin.
+pub fn Ore.tip(edit self, bucket: Bucket, most: Size) {
+  claim @loaded == old @loaded and @spilled == old @spilled
   claim @aboard.get(bucket) == max((old @aboard).get(bucket) - most, 0)
   claim @aboard.get(bucket.partner()) == (old @aboard).get(bucket.partner())
-  claim if is_at_bin { @spilled == old @spilled } else { @delivered == old @delivered }
 
   before = @aboard.get(bucket)
   kg = min(before, most)
   @aboard.set(bucket, before - kg)
-  if is_at_bin { @delivered += kg } else { @spilled += kg }
+  @delivered += kg
 }

@@ -17,6 +17,11 @@ fn send(connection: Str, request: Str) -> Text {
   write_bytes(connection, "{request}\n", 1s).bytes().utf8_lossy().trim_end()
 }
 
+// Sends these bytes as they are, and returns all the replies.
+fn send_raw(connection: Str, bytes: [u8]) -> List<Text> {
+  write_bytes(connection, bytes, 1s).bytes().utf8_lossy().lines().map(line => "{line}")
+}
+
 fn command(requests: [Str]) {
   for request in requests { expect send("driver", request).starts_with(`{"ok":true,`) }
 }
@@ -194,6 +199,21 @@ test "a line that isn't a request closes the connection, and the lines after it 
     reply = write_bytes("stranger", "hello\nlimit 47\n", 1s)
     expect reply.bytes().trim_end() == `{"error":"unknown_request"}`
     expect reply.is_closed()
+  })
+}
+
+test "a blank line or a wrong number of words doesn't lose the estop after it" {
+  with_server(() => {
+    lines = "start\n\n  \nload\ncycles 1 2\nestop now\nfault failed_fan\nestop\n"
+    done = `{"ok":true,"time_s":0.0}`
+    bad = `{"error":"bad_argument"}`
+    expect send_raw("driver", lines) == [done, bad, bad, bad, bad, done]
+    expect send("driver", "status").contains(`"state":"tripped"`)
+
+    reply = write_bytes("driver", "statsu\nreset\n", 1s)
+    expect reply.bytes().trim_end() == `{"error":"unknown_request"}`
+    expect reply.is_closed()
+    expect hoist_state() == "tripped"
   })
 }
 

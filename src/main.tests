@@ -217,6 +217,50 @@ test "a blank line or a wrong number of words doesn't lose the estop after it" {
   })
 }
 
+// From README.md, the words that begin a request, and how many more may follow them.
+const request_shapes: List<(Text, List<Int>)> = [
+  ("status production stocks times start stop estop reset", [0]),
+  ("cycles trips", [0, 1]),
+  ("limit load feed draw bin_size advance", [1]),
+  ("fault", [2]),
+]
+
+test "no request with the wrong number of words is run, or keeps a later one from running" {
+  space = each(" ", "\t", " \r ")
+  ending = each("\n", "\r\n")
+  argument: List<u8> = each(copy "20000".bytes, copy "estop".bytes, [0xff])
+  var slips = List<u8>(), expected = List<Text>()
+  for (names, counts) in request_shapes {
+    for name in names.words() {
+      for count in 0..=4 {
+        if counts.has(count) { continue }
+        slips.extend(concat([name, concat([space, argument]).repeat(count), ending]))
+        slips.extend(concat([space.repeat(count), ending]))
+        expected.push(`{"error":"bad_argument"}`)
+      }
+    }
+  }
+
+  with_server(() => {
+    before = send("office", "status")
+    expect send_raw("driver", slips) == expected
+    expect send("office", "status") == before
+    expect send_raw("driver", concat([slips, "estop\n"])) == expected + [`{"ok":true,"time_s":0.0}`]
+    expect hoist_state() == "tripped"
+  })
+}
+
+test "a blank line is over once it has arrived, so its 30 s don't count against the next" {
+  blank = each("\n", " \r\n")
+  with_server(() => {
+    expect send_raw("driver", blank) == []
+    wait(each(25s, 9m), jumps: 10)
+    expect send_raw("driver", "est") == []
+    wait(25s)
+    expect send("driver", "op") == `{"ok":true,"time_s":0.0}`
+  })
+}
+
 test "a line may have 256 bytes, and no more" {
   with_server(() => {
     expect send("office", "limit 0".pad_end(256)) == `{"depth_m":0.000,"limit_mps":1.000}`

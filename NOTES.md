@@ -46,4 +46,5 @@
 - A tick counts under the state that `status` showed before it, in `times` and in a cycle. So a wait belongs to the cycle of the load that's waiting to leave.
 - The latest 100,000 cycles and 100,000 stops can be listed. The totals cover all of them.
 - Whoever can reach the port can command the hoist. One caller can hold every connection, and a new one's `estop` then gets `server_full`.
-- A connection is closed after 10 minutes of silence, or if a line takes 30 s to arrive. A blank line is an unknown request, and so is one with too few or too many words. A connection that begins as HTTP or TLS is closed with no reply. The hoist carries on when its caller leaves.
+- Words are parted by ASCII white space. A line that isn't UTF-8 is an unknown request, unless it begins with a known word and has too few or too many. Even a blank line is too long at 257 bytes.
+- A connection is closed after 10 minutes of silence, or if a line takes 30 s to arrive. A connection that begins as HTTP or TLS is closed with no reply. The hoist carries on when its caller leaves.

@@ -21,29 +21,63 @@ pub type Query =
 
 pub type BadRequest = unknown_request | bad_argument
 
+// The word that begins a request, and how many words may follow it.
+table Verb   | fewest: Int | most: Int {
+  status     | 0           | 0
+  production | 0           | 0
+  stocks     | 0           | 0
+  times      | 0           | 0
+  limit      | 1           | 1
+  cycles     | 0           | 1
+  trips      | 0           | 1
+  start      | 0           | 0
+  stop       | 0           | 0
+  estop      | 0           | 0
+  reset      | 0           | 0
+  load       | 1           | 1
+  feed       | 1           | 1
+  draw       | 1           | 1
+  bin_size   | 1           | 1
+  fault      | 2           | 2
+  advance    | 1           | 1
+}
+
+// Whether a line has no words, and so asks for nothing.
+pub fn is_blank(line: [u8]) -> Bool { line.trim().is_empty() }
+
 pub fn parse(line: [u8]) -> Request {
-  text = line.utf8() else fail BadRequest.unknown_request
-  match text.words().list() {
-    ["status"] => :query(:status)
-    ["production"] => :query(:production)
-    ["stocks"] => :query(:stocks)
-    ["times"] => :query(:times)
-    ["limit", depth] => :query(:limit(parse_depth(depth) else fail BadRequest.bad_argument))
-    ["cycles"] => :query(:cycles(0))
-    ["cycles", after] => :query(:cycles(parse_number(after) else fail BadRequest.bad_argument))
-    ["trips"] => :query(:trips(0))
-    ["trips", after] => :query(:trips(parse_number(after) else fail BadRequest.bad_argument))
-    ["start"] => :command(:start)
-    ["stop"] => :command(:stop)
-    ["estop"] => :command(:emergency_stop)
-    ["reset"] => :command(:reset)
-    ["load", kg] => :command(:set_load(parse_load(kg) else fail BadRequest.bad_argument))
-    ["feed", rate] => :command(:set_feed(parse_rate(rate)))
-    ["draw", rate] => :command(:set_draw(parse_rate(rate)))
-    ["bin_size", kg] => :command(:set_bin_size(parse_size(kg) else fail BadRequest.bad_argument))
-    ["fault", name, switch] => :command(parse_fault(name, switch) else fail BadRequest.bad_argument)
-    ["advance", seconds] => :advance(parse_step(seconds) else fail BadRequest.bad_argument)
-    else => fail BadRequest.unknown_request
+  text = line.utf8_lossy()
+  words = text.words().list()
+  name = words.first() else fail BadRequest.unknown_request
+  verb = Verb.from_name(name) else fail BadRequest.unknown_request
+  arguments = words[1..]
+  if arguments.size < verb.fewest or arguments.size > verb.most { fail BadRequest.bad_argument }
+  if line.utf8() is none { fail BadRequest.unknown_request }
+
+  parse_arguments(verb, arguments) else fail BadRequest.bad_argument
+}
+
+fn parse_arguments(verb: Verb, arguments: [Str]) -> Request? {
+  require verb.fewest <= arguments.size <= verb.most
+
+  match verb {
+    :status => :query(:status)
+    :production => :query(:production)
+    :stocks => :query(:stocks)
+    :times => :query(:times)
+    :limit => :query(:limit(try parse_depth(arguments[0])))
+    :cycles => :query(:cycles(try parse_number(arguments.first() else "0")))
+    :trips => :query(:trips(try parse_number(arguments.first() else "0")))
+    :start => :command(:start)
+    :stop => :command(:stop)
+    :estop => :command(:emergency_stop)
+    :reset => :command(:reset)
+    :load => :command(:set_load(try parse_load(arguments[0])))
+    :feed => :command(:set_feed(parse_rate(arguments[0])))
+    :draw => :command(:set_draw(parse_rate(arguments[0])))
+    :bin_size => :command(:set_bin_size(try parse_size(arguments[0])))
+    :fault => :command(try parse_fault(arguments[0], arguments[1]))
+    :advance => :advance(try parse_step(arguments[0]))
   }
 }
 

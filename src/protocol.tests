@@ -6,8 +6,16 @@ test "a depth has to be in the shaft" {
 }
 
 test "a line that isn't a request is unknown" {
-  expect parse(each("", "limit", "limit 1 2", "LIMIT 1", "hello")) fails :unknown_request
-  expect parse([0xff]) fails :unknown_request
+  expect parse(each("", "LIMIT 1", "hello", "now estop", "estop!")) fails :unknown_request
+  expect parse(concat([each("", "estop", "load "), [0xff]])) fails :unknown_request
+}
+
+test "a known word with too few or too many after it has a bad argument" {
+  expect parse(each("limit", "limit 1 2", "bin_size", "bin_size 50000 kg")) fails :bad_argument
+}
+
+test "a line is blank just when it has no words" (line: List<u8>) {
+  expect is_blank(line) == (line.words().count() == 0)
 }
 
 test "a load has to fit in a bucket" {
@@ -31,7 +39,6 @@ test "a bin's size is whole kilograms from 20,000 to 2,000,000" {
   expect parse("bin_size 2000000") == :command(:set_bin_size(2_000_000))
   size = each("19999", "2000001", "-300000", "50000.5", "unlimited", "99999999999999999999999")
   expect parse("bin_size {size}") fails :bad_argument
-  expect parse(each("bin_size", "bin_size 50000 kg")) fails :unknown_request
 }
 
 test "time advances by whole ticks, up to an hour" {

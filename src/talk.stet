@@ -19,6 +19,8 @@ pub fn handle_connection(edit connection: listener.Connection) {
   loop {
     connection.mark_idle()  // A shutdown doesn't wait for a connection that is between requests.
     line = connection.read_line(max_line_size)
+    if protocol.is_blank(line) { continue }
+
     request = protocol.parse(line) catch problem {
       connection.send("{replies.error(problem.name)}\n")
 

@@ -1,5 +1,6 @@
 // These tests run the real main on a simulated network and clock.
 import json
+import net
 import tasks
 import server/scenarios { checkpoint, close, move_clock, send_sigterm, wait, write_bytes }
 
@@ -295,6 +296,27 @@ test "a line that's cut off by its caller's leaving isn't run" {
     close("passerby")
     wait(1s)
     expect ask("status").at("load_setting_kg").int() == 12_000
+  })
+}
+
+// Sends these bytes on a new connection, and closes its sending side. Returns all the replies, and
+// fails if the server resets the connection instead of closing it.
+fn send_and_finish(bytes: [u8]) -> List<Text> {
+  caller = net.connect("127.0.0.1", 8090)
+  caller.add(bytes)
+  Net.shutdown(caller)
+  var received = List<u8>()
+  while caller.next() is some(more) { received.extend(more) }
+  received.utf8_lossy().lines().map(line => "{line}")
+}
+
+test "an estop with no newline isn't run, and its caller is told so" {
+  done = `{"ok":true,"time_s":0.0}`
+  with_server(() => {
+    expect send_and_finish("start\nestop") == [done, `{"error":"unfinished_line"}`]
+    expect hoist_state() == "weighing"
+    expect send_and_finish("start\nestop\n") == [done, done]
+    expect hoist_state() == "tripped"
   })
 }
 

@@ -299,12 +299,12 @@ test "a line that's cut off by its caller's leaving isn't run" {
   })
 }
 
-// Sends these bytes on a new connection, and closes its sending side. Returns all the replies, and
-// fails if the server resets the connection instead of closing it.
-fn send_and_finish(bytes: [u8]) -> List<Text> {
+// Sends these bytes on a new connection, and then closes its sending side or else falls silent.
+// Returns all the replies, and fails if the server resets the connection instead of closing it.
+fn send_and_finish(bytes: [u8], closes: Bool = true) -> List<Text> {
   caller = net.connect("127.0.0.1", 8090)
   caller.add(bytes)
-  Net.shutdown(caller)
+  if closes { Net.shutdown(caller) }
   var received = List<u8>()
   while caller.next() is some(more) { received.extend(more) }
   received.utf8_lossy().lines().map(line => "{line}")
@@ -317,6 +317,50 @@ test "an estop with no newline isn't run, and its caller is told so" {
     expect hoist_state() == "weighing"
     expect send_and_finish("start\nestop\n") == [done, done]
     expect hoist_state() == "tripped"
+  })
+}
+
+test "wherever a caller breaks off, each line with words is either run or said to be unfinished" {
+  script = " load 13000\r\n \t\r\nestop\n"
+  sent = script[..each(0..=script.size)]
+  closes = each(true, false)
+  (has_loaded, has_stopped) = (sent.contains("13000\r\n"), sent.contains("estop\n"))
+  is_unfinished =
+    (sent.contains("l") and not has_loaded) or (sent.contains("e") and not has_stopped)
+
+  var expected = List<Text>()
+  for has_run in [has_loaded, has_stopped] {
+    if has_run { expected.push(`{"ok":true,"time_s":0.0}`) }
+  }
+
+  if is_unfinished { expected.push(`{"error":"unfinished_line"}`) }
+  with_server(() => {
+    expect send_and_finish(sent, closes) == expected
+    expect ask("status").at("load_setting_kg").int() == if has_loaded { 13_000 } else { 12_000 }
+    expect hoist_state() == if has_stopped { "tripped" } else { "idle" }
+  })
+}
+
+test "an unfinished line needn't be a request to get its error" {
+  line: List<u8> = each(copy "hello".bytes, [0xff], List.filled(256, u8('x')))
+  closes = each(true, false)
+  with_server(() => {
+    expect send_and_finish(line, closes) == [`{"error":"unfinished_line"}`]
+  })
+}
+
+test "HTTP and TLS get no reply and run nothing, even if they're broken off" {
+  tls_hello: List<u8> = [0x16, 3, 1, 2, 0, 1, 0, 1, 0xfc, 3, 3]
+  bytes: List<u8> = each(
+    copy "POST / HTTP/1.1\r\nHost: hoist\r\n\r\nstart\nestop".bytes,
+    copy "GET / HTTP/1.1".bytes,
+    tls_hello + List.filled(506, u8(7)),
+    copy tls_hello[..5],
+  )
+  closes = each(true, false)
+  with_server(() => {
+    expect send_and_finish(bytes, closes) == []
+    expect hoist_state() == "idle"
   })
 }
 

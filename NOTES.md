@@ -47,4 +47,4 @@
 - The latest 100,000 cycles and 100,000 stops can be listed. The totals cover all of them.
 - Whoever can reach the port can command the hoist. One caller can hold every connection, and a new one's `estop` then gets `server_full`.
 - Words are parted by ASCII white space. A line that isn't UTF-8 is an unknown request, unless it begins with a known word and has too few or too many. Even a blank line is too long at 257 bytes.
-- A connection is closed after 10 minutes of silence, or if a line takes 30 s to arrive. A connection that begins as HTTP or TLS is closed with no reply. The hoist carries on when its caller leaves.
+- A connection is closed after 10 minutes of silence, or if a line takes 30 s to arrive. A connection that begins as HTTP or TLS is closed with no reply. An unfinished line gets none if it contains ` HTTP/` or begins as a TLS handshake does, or if the server is shutting down. The hoist carries on when its caller leaves.

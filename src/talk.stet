@@ -7,6 +7,7 @@ import ./replies
 import ./state { Shared }
 
 const max_line_size = 256
+const tls_handshake: [u8] = [0x16, 0x03]
 
 pub const options: listener.Options = listener.Options {
   files_per_connection: 0,
@@ -18,7 +19,14 @@ pub const options: listener.Options = listener.Options {
 pub fn handle_connection(edit connection: listener.Connection) {
   loop {
     connection.mark_idle()  // A shutdown doesn't wait for a connection that is between requests.
-    line = connection.read_line(max_line_size)
+    line = connection.read_line(max_line_size) catch reason {
+      if reason is not :closed | :idle or not deserves_reply(connection.buffered()) { fail reason }
+
+      // It's never run, since `load 12` may be the start of `load 12000`.
+      connection.send("{replies.error("unfinished_line")}\n")
+      return
+    }
+
     if protocol.is_blank(line) { continue }
 
     request = protocol.parse(line) catch problem {
@@ -31,6 +39,12 @@ pub fn handle_connection(edit connection: listener.Connection) {
 
     connection.send("{respond(request)}\n")
   }
+}
+
+// The listener discards HTTP and TLS, but only once enough has arrived for it to be sure.
+fn deserves_reply(unfinished: [u8]) -> Bool {
+  is_http_or_tls = unfinished.contains(" HTTP/") or unfinished.starts_with(tls_handshake)
+  not protocol.is_blank(unfinished) and not is_http_or_tls
 }
 
 fn respond(request: protocol.Request) -> Text {

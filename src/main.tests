@@ -713,3 +713,30 @@ test "a bucket that its load would take just out of the chute's reach trips the 
     expect (trip.at("time_s").float(), trip.at("b_depth_m").float()) == (141.1, 1199.65)
   })
 }
+
+// ## The largest loads
+
+test "a load that would be more than a bucket holds leaves the rest in the pocket" {
+  with_server(() => {
+    command(["load 14000", "start", "advance 0.1"])
+    expect ask("status").at("weighed_kg").int() == 14_000
+    expect (stock("flask_kg"), stock("fed_kg")) == (14_000, 214_000)
+
+    for _ in 0..6 { command(["advance 3600"]) }
+    total = ask("production").at("cycles").int()
+    expect total > 100
+    for number in 1..=total {
+      cycle = cycle_numbered(number)
+      expect cycle.at("weighed_kg").int() <= 14_000 and cycle.at("spilled_kg").int() <= 100
+    }
+  })
+}
+
+test "a sticky gate adds its quarter to the whole load, and the hoist doesn't trip" {
+  with_server(() => {
+    command(["load 14000", "fault sticky_gate on", "start", "advance 200"])
+    fields = ["weighed_kg", "delivered_kg", "spilled_kg"]
+    expect fields.map(field => cycle_numbered(1).at(field).int()) == [17_713, 14_000, 3713]
+    expect send("office", "trips") == `{"total":0,"trips":[]}`
+  })
+}

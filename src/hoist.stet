@@ -101,6 +101,10 @@ pub type Hoist {
         and landings.are_in_reach(old @next_to_load, @drum.position, @ore.aboard)
     }
   }
+  // Only a sticky gate weighs out more than a bucket holds.
+  claim every method {
+    if @flask > old @flask and not (old @faults).has(:sticky_gate) { @flask <= 14_000 }
+  }
   claim every method except [obey, reset] {
     if old @drum.brake is :tripped(_) { @drum.brake == old @drum.brake }
   }

@@ -17,6 +17,7 @@
 11. `stocks` always gives the size of bin that the hoist is going by.
 12. Setting the bin's size moves no ore.
 13. No ore is ever poured or tipped with a bucket out of its landing's reach, and a hoist that has had no fault never trips for that.
+14. No load that's weighed without `sticky_gate` is more than a bucket holds.
 
 ## Other rules
 - The hoist starts idle, cool and empty, with bucket A at the station. Time moves in ticks of 0.1 s. A ton is 1,000 kg.
@@ -27,7 +28,7 @@
 - To release the brake, the motor has to show 110% of the imbalance, plus 10 kN.
 - The emergency brake always gives 3 m/s², and never fails. The governor trips early, by counting on 2.5 m/s² and one more tick of the worst acceleration.
 - Ropes stretch with their payload and their length, by 1.13 m for 12 tons at the station. They don't bounce.
-- A load is within 3% of the setting, and is cut to what the pocket has, even with `sticky_gate`. It's weighed before its bucket descends, so a new setting may take a cycle to show.
+- A load is within 3% of the setting, and `sticky_gate` adds a quarter to that. Without the fault, it's cut to the 14,000 kg that a bucket holds, and the rest stays in the pocket. Either way, it's cut to what the pocket has. It's weighed before its bucket descends, so a new setting may take a cycle to show.
 - A wait changes none of a seed's loads. A load that's cut short may change the later ones, as a `load` command may.
 - The station's pocket holds 200,000 kg and starts full, and weighing moves a whole load from it to the flask. The dump's bin holds 300,000 kg until a size is set, starts empty, and gets delivered ore but not spilled ore.
 - A new `bin_size` counts at once, so it can begin or end a wait, and it lasts through any stop or reset. It's refused if it's less than what's in the bin plus what's still aboard of a load that's on its way. Exactly enough is enough, and what the mill might draw meanwhile isn't counted on.
@@ -37,7 +38,7 @@
 - A hoist that would weigh is `waiting_for_room` if the bin can't take all that's aboard the bucket at the station, or else `waiting_for_ore` if the pocket has less than the load setting. Exactly enough is enough, and a new `load` counts at once.
 - A waiting hoist has its brake set and its motor off, and carries on by itself. `stop` and `estop` act as if it were weighing. Ore or room never restarts an idle or tripped hoist.
 - A bucket stops above the station by half of the stretch that its load will cause.
-- About 0.3% of each load is spilled at the chute. So is whatever is over 14,000 kg.
+- About 0.3% of each load is spilled at the chute. So is whatever a sticky gate weighs out that doesn't fit in the bucket.
 - The station's reach is 0.75 m, and the dump's is 2 m. When a wind ends, the lower bucket has to be in reach both empty and with its weighed load aboard (14,000 kg at most), or the hoist trips in that tick. After `reset` and `start`, it proves its motor, winds to the right place, and carries on with the same loads.
 - A healthy counter drifts by up to 0.1%, differently in each cycle. It's corrected as bucket A passes 10, 100, 350, 600, 850, 1,100 and 1,190 m.
 - A reset also puts the counter right and clears `last_marker`, but repairs no fault. It does nothing if the hoist hasn't tripped.

@@ -102,6 +102,7 @@ These hold for any seed, commands and faults.
 **Ore and cycles**
 - The kilograms loaded always equal those aboard, delivered and spilled, and `production` gives those totals. Ore is poured and tipped only at a standstill, with the brake set.
 - Ore is poured and tipped only with the lower bucket within 0.75 m of the station, and its partner within 2 m of the dump. A stop for `off_landing` moves no ore, and happens only if the counter is over 4 cm out.
+- No load that's weighed without `sticky_gate` is more than the 14,000 kg that a bucket holds.
 - The finished cycles' kilograms, with those of the loads that are still under way, add up to the totals loaded, delivered and spilled. No cycle delivers more than was weighed for it.
 - The buckets take turns, and each cycle begins as the one before it ends. The `cycle_s` and `delay_s` of all cycles, with the one under way, add up to the time since the first began. `wind_s` is never more than `cycle_s`.
 

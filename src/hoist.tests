@@ -54,7 +54,7 @@ test "through a whole shift, the hoist keeps to its limits and slows as the moto
   expect 100 * degree < hoist.motor.temperature < 130 * degree
   expect 7 * meter_per_second < late_top_speed < 23 * meter_per_second / 2
   expect hoist.ore.delivered > 2_000_000
-  expect hoist.ore.spilled * 50 < hoist.ore.delivered
+  expect hoist.ore.spilled * 250 < hoist.ore.delivered
 }
 
 test "each marker corrects a drift of no more than a thousandth of the way from the last" {

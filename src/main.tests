@@ -155,6 +155,23 @@ test "a motor that overheats during a stop for another cause has to cool before 
   })
 }
 
+test "a reset is allowed as soon as the motor shows 130.0 degrees" {
+  with_server(() => {
+    command(["fault failed_fan on", "start", "advance 3600", "advance 212.4"])
+    page = ask("trips")
+    trip = page.at("trips").item(0)
+    expect page.at("total").int() == 1
+    expect (trip.at("cause").text(), trip.at("time_s").float()) == ("motor_overheated", 2479.1)
+    expect ask("status").at("motor_c").float() == 130.1
+    expect send("driver", "reset") == `{"error":"motor_too_hot"}`
+
+    command(["advance 0.1"])
+    expect ask("status").at("motor_c").float() == 130.0
+    expect send("driver", "reset") == `{"ok":true,"time_s":3812.5}`
+    expect hoist_state() == "idle"
+  })
+}
+
 test "when a start and an emergency stop arrive together, the brake stays on" {
   with_server(() => {
     _ = simulate(only: [], () => tasks.map(["start", "estop"], request => send(request, request)))

@@ -184,6 +184,9 @@ pub fn Hoist.obey(edit self, command: Command) fails Refusal {
     @drum.brake is not :tripped(_) or @motor.is_overheated
   }
 
+  // A reset is told that the motor is too hot only if it is.
+  claim if fails :motor_too_hot { @motor.is_overheated }
+
   // A reset does nothing to a hoist that hasn't tripped.
   claim if command is :reset and old @drum.brake is not :tripped(_) { identical(self, old self) }
 

@@ -145,6 +145,9 @@ fn status(hoist: Hoist) -> Status {
   // The office is never shown a brake that's off during an emergency stop.
   claim if result.trip is not none { not result.brake_released and result.state == "tripped" }
 
+  // Whether the motor is overheated never contradicts the temperature that the office is shown.
+  claim if hoist.motor.is_overheated { result.motor_c > 130.0 } else { result.motor_c < 155.0 }
+
   Status {
     time_s: seconds(hoist.now),
     state: hoist.activity().name,

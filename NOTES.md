@@ -18,12 +18,13 @@
 12. Setting the bin's size moves no ore.
 13. No ore is ever poured or tipped with a bucket out of its landing's reach, and a hoist that has had no fault never trips for that.
 14. No load that's weighed without `sticky_gate` is more than a bucket holds.
+15. `reset` gets `motor_too_hot` only while `motor_c` is over 130.0.
 
 ## Other rules
 - The hoist starts idle, cool and empty, with bucket A at the station. Time moves in ticks of 0.1 s. A ton is 1,000 kg.
 - The shaft goes on for 8 m above the dump, and 10 m below the station.
 - The speed limit is 1 m/s within 2 m of a landing, and rises to 12 m/s about 104 m from it. The drive keeps just under it. Breaking it isn't a trip by itself.
-- The motor's limit falls from 12 m/s at 100 °C to 4 m/s at 140 °C. After it overheats, a reset is refused until it's down to 130 °C, even if the stop had another cause.
+- The motor's limit falls from 12 m/s at 100 °C to 4 m/s at 140 °C. `motor_c` is rounded down to a tenth. An overheated motor refuses a reset even if the stop had another cause.
 - `start` doesn't wait for a hot motor. Sending `stop` as soon as the brake releases, and `start` as soon as it sets, overheats a healthy one in about 40 minutes, or 26 with the largest load. After an hour's work it takes only 23 minutes, or 13.
 - To release the brake, the motor has to show 110% of the imbalance, plus 10 kN.
 - The emergency brake always gives 3 m/s², and never fails. The governor trips early, by counting on 2.5 m/s² and one more tick of the worst acceleration.

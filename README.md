@@ -93,7 +93,7 @@ These hold for any seed, commands and faults.
 - The hoist never refuses an `estop` that reaches it. But a full server turns a new caller away, whatever it sends.
 - A `reset` at a standstill clears a stop, unless the motor is overheated.
 - No command but `advance` moves a bucket or any ore, and one that the hoist refuses changes nothing.
-- The motor is overheated from when it reaches 155 °C until it's down to 130 °C. The hoist is tripped for all of that time, whatever first stopped it.
+- The motor is overheated from when `motor_c` shows 155.0 or more until it shows 130.0 or less. The hoist is tripped for all of that time, whatever first stopped it, and `reset` gets `motor_too_hot` at no other time.
 - `status` says truly whether the brake is off, and which cause is latched.
 
 **Emergency stops**

@@ -336,7 +336,7 @@ test "without its fan, the motor slows the hoist, trips, and has to cool before 
 
   hoist.run_for(minute)
   expect hoist.obey(:reset) fails :motor_too_hot
-  hoist.run_until(now => now.motor.temperature <= 130 * degree)
+  hoist.run_until(now => units.celsius(now.motor.temperature) <= 130)
   hoist.obey(:reset)
   expect hoist.activity() == :idle
 }

@@ -1,6 +1,6 @@
 // The motor's strength and its heat.
 import ./shaft { full_speed }
-import ./units { degree, meter_per_second, second }
+import ./units { Celsius, celsius, degree, meter_per_second, second }
 
 pub const peak_force = 340_000
 pub const weakened_force = 60_000
@@ -13,8 +13,10 @@ const ambient = 30 * degree
 const derate_from = 100 * degree
 const derate_to = 140 * degree
 const derated_speed = 4 * meter_per_second
-const trip_temperature = 155 * degree
-const restart_temperature = 130 * degree
+
+// Callers act on these, so they're compared with the temperature as it's shown.
+const trip_temperature: Celsius = 155.0
+const restart_temperature: Celsius = 130.0
 
 // How far each loss would raise the temperature in the end, at rated force and at full speed.
 const copper_rise = 70 * degree
@@ -28,10 +30,10 @@ pub type Motor {
   pub readonly temperature: Int = ambient,
   pub readonly is_overheated: Bool = false,
 }
-  // It's overheated from when it reaches 155 °C until it's down to 130 °C.
-  claim if @is_overheated { @temperature > 130 * degree } else { @temperature < 155 * degree }
+  // It's overheated from when it shows 155.0 °C or more until it shows 130.0 °C or less.
+  claim if @is_overheated { celsius(@temperature) > 130.0 } else { celsius(@temperature) < 155.0 }
   claim every method {
-    if 130 * degree < @temperature < 155 * degree { @is_overheated == old @is_overheated }
+    if 130.0 < celsius(@temperature) < 155.0 { @is_overheated == old @is_overheated }
   }
 
 pub fn Motor.new() -> Motor { Motor {} }
@@ -45,8 +47,8 @@ pub fn Motor.run(edit self, force: Force, speed: Int, has_fan: Bool) {
   time_constant = if has_fan { cooling_time } else { cooling_time_without_fan }
   @temperature += (copper + iron) / cooling_time - (@temperature - ambient) / time_constant
   @force = force
-  if @temperature >= trip_temperature { @is_overheated = true }
-  if @temperature <= restart_temperature { @is_overheated = false }
+  if celsius(@temperature) >= trip_temperature { @is_overheated = true }
+  if celsius(@temperature) <= restart_temperature { @is_overheated = false }
 }
 
 // The fastest that the hoist may wind with the motor this hot.

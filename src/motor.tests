@@ -31,5 +31,6 @@ test "the motor overheats at 155 degrees, and may restart at 130" {
   expect units.celsius(motor.temperature) == 155
 
   while motor.is_overheated { motor.run(0, 0, true) }
-  expect 130 * degree - degree / 100 < motor.temperature <= 130 * degree
+  expect 130_090_000 < motor.temperature < 130_100_000
+  expect units.celsius(motor.temperature) == 130
 }

@@ -41,6 +41,9 @@ fn main() {
   oldest = page.at("cycles").item(0).at("number").int()
   if oldest != page.at("total").int() - 99_999 { panic("the wrong cycles were kept") }
 
+  check_slips(net.connect("127.0.0.1", port))
+  if ask(callers[0], "status").at("trip").text() != "operator" { panic("the estop was lost") }
+
   // On Windows, :term is a kill.
   stopped = exec.stop(server, :term, 10s)
   if stopped is not :exited(0) and Process.system() is not :windows {
@@ -77,6 +80,19 @@ fn check_times(times: json.Tree) {
   tenths = parts.map(name => (times.at(name).float() * 10.0).round())
   if tenths.has(0.0) { panic("the hoist wasn't held up in both ways") }
   if tenths.sum() != times.at("time_s").float() * 10.0 { panic("the times don't add up") }
+}
+
+// An estop comes after a million blank lines and a thousand slips, and before a line that's cut
+// off.
+fn check_slips(caller: net.Conn) {
+  caller.add(concat(["\n".repeat(1_000_000), "load\n".repeat(1000), "estop\nreset"]))
+  Net.shutdown(caller)
+  var received = List<u8>()
+  while caller.next() is some(more) { received.extend(more) }
+
+  expected = [`{"error":"bad_argument"}`].repeat(1000)
+    + [`{"ok":true,"time_s":18000000.0}`, `{"error":"unfinished_line"}`]
+  if received.utf8_lossy().lines() != expected { panic("a reply to a slip was lost") }
 }
 
 fn ask(caller: net.Conn, request: Str) -> json.Tree {

@@ -1,7 +1,7 @@
 # Notes
 
 ## Open questions
-- **What should `bin_size` do when the ore wouldn't fit?** It's meant to be sent in any state, to count at once and to move no ore. But a size below what's in the bin, plus a load that's on its way there, would then break rule 9. So just those sizes are refused, with `bin_too_full`. To shut off part of a full bin, a caller has to let the mill draw it down first, and may need `stop` to keep the hoist from refilling it.
+- **Should `reset` be allowed whenever `speed_mps` shows 0.000?** Rarely, in the last tick of braking, the drum has up to 0.5 mm/s left, which rounds to that, and `reset` gets `still_moving` for 0.1 s more. At seed 1, send `start`, `advance 27.5`, `estop` and `advance 1.5`. For now rule 3's standstill is exact, unlike the temperature in rule 15.
 
 ## Rules that must always hold
 1. The brake releases only after the motor has proved that it can hold the imbalance.

@@ -58,7 +58,7 @@ A request is a line of up to 256 bytes, and its reply is a line of JSON. All cal
 | `fault NAME on`, `fault NAME off` | Causes a failure, or repairs it |
 | `advance SECONDS` | Moves time on at once, by up to 3600 s, in steps of 0.1 |
 
-A refusal is `{"error":"…"}`, and changes nothing. An argument that isn't allowed gets `bad_argument`, and so does a known word with too few or too many after it. A blank line is ignored, with no reply. A line with no newline is never run. Unless it's blank, it gets `unfinished_line` when its caller closes the sending side, or after 30 s. After that, `unknown_request`, `line_too_long` or `server_full`, the server closes the connection.
+A refusal is `{"error":"…"}`, and changes nothing. An argument that isn't allowed gets `bad_argument`, and so does a known word with too few or too many after it. A blank line is ignored, with no reply. A line with no newline is never run. Unless it's blank, it gets `unfinished_line` when its caller closes the sending side, or after 30 s. The server closes the connection after `unfinished_line`, `unknown_request`, `line_too_long` and `server_full`.
 
 A field's name ends with its unit. Times are simulated seconds since the server started, and depths are below the dump. A positive speed or force lowers bucket A. In `status`:
 - `state` is `idle`, `waiting_for_room` (the bin can't take the load that's aboard), `waiting_for_ore` (the pocket has less than the load setting), `weighing`, `proving` (the motor is pulling against the brake), `winding`, `loading`, `stopping` or `tripped`.

@@ -1,8 +1,5 @@
 # Notes
 
-## Open questions
-- **Should `reset` be allowed whenever `speed_mps` shows 0.000?** Rarely, in the last tick of braking, the drum has up to 0.5 mm/s left, which rounds to that, and `reset` gets `still_moving` for 0.1 s more. At seed 1, send `start`, `advance 27.5`, `estop` and `advance 1.5`. For now rule 3's standstill is exact, unlike the temperature in rule 15.
-
 ## Rules that must always hold
 1. The brake releases only after the motor has proved that it can hold the imbalance.
 2. A bucket that's going too fast to stop in the remaining shaft trips an emergency stop, whatever the position counter says.

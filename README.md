@@ -50,7 +50,7 @@ A request is a line of up to 256 bytes, and its reply is a line of JSON. All cal
 | `start` | Hoists load after load, carrying on from wherever it stopped. Refused with `tripped` |
 | `stop` | Slows gently and sets the brake, or pauses loading |
 | `estop` | Trips an emergency stop |
-| `reset` | Clears an emergency stop, and leaves the hoist idle. Refused with `still_moving` or `motor_too_hot` |
+| `reset` | Clears an emergency stop, and leaves the hoist idle. Refused with `still_moving` or `motor_too_hot`. A standstill is exact, so it may get `still_moving` for one tick while `speed_mps` shows 0.000 |
 | `load KG` | Sets the weight of the loads that haven't been weighed yet, from 1 to 14000. It starts at 12000 |
 | `feed RATE` | Sets how fast the mine fills the station's 200-ton pocket, in whole tons an hour from 0 to 1000, or `unlimited`, as it starts |
 | `draw RATE` | Likewise for how fast the mill empties the dump's bin |

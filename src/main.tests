@@ -6,28 +6,109 @@ import server/scenarios { checkpoint, close, move_clock, send_sigterm, wait, wri
 
 with scenarios
 
+// ## Helpers that start the server
+
+const host = "127.0.0.1"
+const port = 8090
+const address: Text = "{host}:{port}"
+
 fn with_options(options: List<Text>, scenario: fn()) {
-  scenarios.run(main, settings: options + ["--listen", "127.0.0.1:8090"], scenario)
+  scenarios.run(main, settings: options + ["--listen", address], scenario)
 }
 
 // The hoist's time only moves on `advance`.
 fn with_server(scenario: fn()) { with_options(["--rate", "0"], scenario) }
 
-// Sends a request on the named connection, which stays open, and returns the reply.
+// Inside `with_server`, replaces the server with a fresh one. Close any named connections first.
+fn restart_server(options: List<Text> = []) {
+  scenarios.start(options + ["--listen", address, "--rate", "0"])
+}
+
+// ## Helpers that talk to it
+
+data Heard { replies: List<Text>, is_closed: Bool }
+
+// Sends these bytes as they are on the named connection, which stays open unless the server closes
+// it. The other helpers are built on this one, except for `send_and_finish`.
+fn send_bytes(connection: Str, bytes: [u8]) -> Heard {
+  received = write_bytes(connection, bytes, 1s)
+  Heard { replies: replies_in(received.bytes()), is_closed: received.is_closed() }
+}
+
+// Sends these bytes on a new connection, and then closes its sending side or else falls silent.
+// Returns all the replies, and fails if the server resets the connection instead of closing it.
+// It uses a socket, since a named connection can't be half closed.
+fn send_and_finish(bytes: [u8], closes: Bool = true) -> List<Text> {
+  caller = net.connect(host, port)
+  caller.add(bytes)
+  if closes { Net.shutdown(caller) }
+  var received = List<u8>()
+  while caller.next() is some(more) { received.extend(more) }
+  replies_in(received)
+}
+
+fn replies_in(received: [u8]) -> List<Text> { received.utf8_lossy().lines().map(line => "{line}") }
+
+fn is_closed(connection: Str) -> Bool { send_bytes(connection, "").is_closed }
+
+// Sends a request, and returns its reply.
 fn send(connection: Str, request: Str) -> Text {
-  write_bytes(connection, "{request}\n", 1s).bytes().utf8_lossy().trim_end()
+  [reply] = send_bytes(connection, "{request}\n").replies else panic("there wasn't just one reply")
+  reply
 }
 
-// Sends these bytes as they are, and returns all the replies.
-fn send_raw(connection: Str, bytes: [u8]) -> List<Text> {
-  write_bytes(connection, bytes, 1s).bytes().utf8_lossy().lines().map(line => "{line}")
+// Each request comes from a caller of its own, and the test is run with them in various orders.
+fn send_together(requests: [Str]) -> List<Text> {
+  simulate(only: [], () => tasks.map_index(requests.size, i => send("caller-{i}", requests[i])))
 }
 
+// Sends requests that have to be accepted.
 fn command(requests: [Str]) {
   for request in requests { expect send("driver", request).starts_with(`{"ok":true,`) }
 }
 
 fn ask(query: Str) -> json.Tree { json.parse(send("office", query)).root().tree() }
+
+// ## Helpers for its replies
+
+fn ok_at(seconds: F64) -> Text { `{"ok":true,"time_s":` + seconds.to_fixed(1) + `}` }
+
+fn refusal(reason: Str) -> Text { `{"error":"` + reason + `"}` }
+
+fn hoist_state() -> Text { ask("status").at("state").text() }
+
+fn stock(field: Str) -> Int { ask("stocks").at(field).int() }
+
+fn state_bin_and_aboard() -> (Text, Int, Int) {
+  (hoist_state(), stock("bin_kg"), ask("production").at("aboard_kg").int())
+}
+
+fn work_and_wait_for_room() -> (F64, F64) {
+  times = ask("times")
+  (times.at("working_s").float(), times.at("waiting_for_room_s").float())
+}
+
+// The emergency stop, of which there has to have been just one.
+fn only_trip() -> json.Tree {
+  page = ask("trips")
+  expect page.at("total").int() == 1
+  page.at("trips").item(0).tree()
+}
+
+fn cycle_numbered(number: Int) -> json.Tree {
+  ask("cycles {number - 1}").at("cycles").item(0).tree()
+}
+
+fn times_of(cycle: json.Tree) -> List<F64> {
+  fields = ["cycle_s", "delay_s", "waiting_for_ore_s", "waiting_for_room_s"]
+  fields.map(field => cycle.at(field).float())
+}
+
+fn kilograms_of(cycle: json.Tree) -> List<Int> {
+  ["weighed_kg", "delivered_kg", "spilled_kg"].map(field => cycle.at(field).int())
+}
+
+// ## Tests
 
 test "the example in README.md gives the replies that it shows" {
   with_server(() => {
@@ -51,7 +132,7 @@ test "the example in README.md gives the replies that it shows" {
 
 // Starts the server afresh, and returns what it reports after ten minutes' work.
 fn run_with_seed(seed: Int) -> Text {
-  scenarios.start(["--listen", "127.0.0.1:8090", "--rate", "0", "--seed={seed}"])
+  restart_server(["--seed={seed}"])
   answers = ["start", "advance 600", "cycles", "status"].map(request => send("office", request))
   close("office")
   answers.join("\n")
@@ -69,19 +150,19 @@ test "each seed gives a run of its own, and gives it again after a restart" {
 test "a bad option ends the program with code 2" {
   option = each("--rate=-1", "--rate=10001", "--rate=0.5", "--seed=lucky", "--speed=3")
   with_server(() => {
-    expect scenarios.run_command("--listen 127.0.0.1:8091 {option}").exit_code == 2
+    expect scenarios.run_command("--listen {host}:{port + 1} {option}").exit_code == 2
   })
 }
 
 test "a port that's in use ends the program with code 1" {
   with_server(() => {
-    expect scenarios.run_command("--listen 127.0.0.1:8090").exit_code == 1
+    expect scenarios.run_command("--listen {address}").exit_code == 1
   })
 }
 
 test "one caller starts the hoist, and another sees the ore rise and arrive" {
   with_server(() => {
-    expect ask("status").at("state").text() == "idle"
+    expect hoist_state() == "idle"
     command(["load 10000", "start", "advance 60"])
     status = ask("status")
     load = status.at("a").at("aboard_kg").int()
@@ -114,15 +195,15 @@ test "the smallest loads lose no more than a dribble at the chute" {
 test "an emergency stop outlasts its caller, and refuses a start until it's reset" {
   with_server(() => {
     command(["start", "advance 60"])
-    expect send("passerby", "estop") == `{"ok":true,"time_s":60.0}`
+    expect send("passerby", "estop") == ok_at(60.0)
     close("passerby")
-    expect send("driver", "reset") == `{"error":"still_moving"}`
+    expect send("driver", "reset") == refusal("still_moving")
     command(["advance 4"])
-    expect send("driver", "start") == `{"error":"tripped"}`
+    expect send("driver", "start") == refusal("tripped")
     expect ask("status").at("trip").text() == "operator"
 
     command(["reset", "start", "advance 10", "stop"])
-    expect ask("status").at("state").text() == "stopping"
+    expect hoist_state() == "stopping"
     expect ask("trips").at("trips").item(0).at("cause").text() == "operator"
     expect send("office", "trips 1") == `{"total":1,"trips":[]}`
   })
@@ -147,10 +228,10 @@ test "a motor that overheats during a stop for another cause has to cool before 
     expect ask("status").at("trip").text() == "overspeed"
 
     command(["fault runaway_drive off", "fault failed_fan off", "advance 60"])
-    expect send("driver", "reset") == `{"error":"motor_too_hot"}`
+    expect send("driver", "reset") == refusal("motor_too_hot")
 
     command(["advance 240", "reset", "start", "advance 10"])
-    expect ask("status").at("state").text() == "winding"
+    expect hoist_state() == "winding"
     expect ask("production").at("trips").int() == 1
   })
 }
@@ -158,33 +239,31 @@ test "a motor that overheats during a stop for another cause has to cool before 
 test "a reset is allowed as soon as the motor shows 130.0 degrees" {
   with_server(() => {
     command(["fault failed_fan on", "start", "advance 3600", "advance 212.4"])
-    page = ask("trips")
-    trip = page.at("trips").item(0)
-    expect page.at("total").int() == 1
+    trip = only_trip()
     expect (trip.at("cause").text(), trip.at("time_s").float()) == ("motor_overheated", 2479.1)
     expect ask("status").at("motor_c").float() == 130.1
-    expect send("driver", "reset") == `{"error":"motor_too_hot"}`
+    expect send("driver", "reset") == refusal("motor_too_hot")
 
     command(["advance 0.1"])
     expect ask("status").at("motor_c").float() == 130.0
-    expect send("driver", "reset") == `{"ok":true,"time_s":3812.5}`
+    expect send("driver", "reset") == ok_at(3812.5)
     expect hoist_state() == "idle"
   })
 }
 
 test "when a start and an emergency stop arrive together, the brake stays on" {
   with_server(() => {
-    _ = simulate(only: [], () => tasks.map(["start", "estop"], request => send(request, request)))
+    _ = send_together(["start", "estop"])
     command(["advance 60"])
-    expect ask("status").at("state").text() == "tripped"
+    expect hoist_state() == "tripped"
     expect ask("status").at("a").at("depth_m").float() == 1200.0
   })
 }
 
 test "callers that advance time together each get their own step" {
   with_server(() => {
-    answers = simulate(only: [], () => tasks.map_index(3, i => send("caller-{i}", "advance 1")))
-    expect answers.sorted() == [1, 2, 3].map(time => "\{\"ok\":true,\"time_s\":{time}.0}")
+    answers = send_together(["advance 1", "advance 1", "advance 1"])
+    expect answers.sorted() == [ok_at(1.0), ok_at(2.0), ok_at(3.0)]
   })
 }
 
@@ -207,30 +286,27 @@ test "time passes as it really does, unless a rate is chosen" {
 
 test "a caller can ask for the speed limit at a depth, even after a bad argument" {
   with_server(() => {
-    expect send("office", "limit 5000") == `{"error":"bad_argument"}`
+    expect send("office", "limit 5000") == refusal("bad_argument")
     expect send("office", "limit 47") == `{"depth_m":47.000,"limit_mps":8.000}`
   })
 }
 
 test "a line that isn't a request closes the connection, and the lines after it aren't run" {
   with_server(() => {
-    reply = write_bytes("stranger", "hello\nlimit 47\n", 1s)
-    expect reply.bytes().trim_end() == `{"error":"unknown_request"}`
-    expect reply.is_closed()
+    heard = send_bytes("stranger", "hello\nlimit 47\n")
+    expect heard.replies == [refusal("unknown_request")] and heard.is_closed
   })
 }
 
 test "a blank line or a wrong number of words doesn't lose the estop after it" {
   with_server(() => {
     lines = "start\n\n  \nload\ncycles 1 2\nestop now\nfault failed_fan\nestop\n"
-    done = `{"ok":true,"time_s":0.0}`
-    bad = `{"error":"bad_argument"}`
-    expect send_raw("driver", lines) == [done, bad, bad, bad, bad, done]
+    (done, bad) = (ok_at(0.0), refusal("bad_argument"))
+    expect send_bytes("driver", lines).replies == [done, bad, bad, bad, bad, done]
     expect send("driver", "status").contains(`"state":"tripped"`)
 
-    reply = write_bytes("driver", "statsu\nreset\n", 1s)
-    expect reply.bytes().trim_end() == `{"error":"unknown_request"}`
-    expect reply.is_closed()
+    heard = send_bytes("driver", "statsu\nreset\n")
+    expect heard.replies == [refusal("unknown_request")] and heard.is_closed
     expect hoist_state() == "tripped"
   })
 }
@@ -254,16 +330,16 @@ test "no request with the wrong number of words is run, or keeps a later one fro
         if counts.has(count) { continue }
         slips.extend(concat([name, concat([space, argument]).repeat(count), ending]))
         slips.extend(concat([space.repeat(count), ending]))
-        expected.push(`{"error":"bad_argument"}`)
+        expected.push(refusal("bad_argument"))
       }
     }
   }
 
   with_server(() => {
     before = send("office", "status")
-    expect send_raw("driver", slips) == expected
+    expect send_bytes("driver", slips).replies == expected
     expect send("office", "status") == before
-    expect send_raw("driver", concat([slips, "estop\n"])) == expected + [`{"ok":true,"time_s":0.0}`]
+    expect send_bytes("driver", concat([slips, "estop\n"])).replies == expected + [ok_at(0.0)]
     expect hoist_state() == "tripped"
   })
 }
@@ -271,18 +347,18 @@ test "no request with the wrong number of words is run, or keeps a later one fro
 test "a blank line is over once it has arrived, so its 30 s don't count against the next" {
   blank = each("\n", " \r\n")
   with_server(() => {
-    expect send_raw("driver", blank) == []
+    expect send_bytes("driver", blank).replies == []
     wait(each(25s, 9m), jumps: 10)
-    expect send_raw("driver", "est") == []
+    expect send_bytes("driver", "est").replies == []
     wait(25s)
-    expect send("driver", "op") == `{"ok":true,"time_s":0.0}`
+    expect send("driver", "op") == ok_at(0.0)
   })
 }
 
 test "a line may have 256 bytes, and no more" {
   with_server(() => {
     expect send("office", "limit 0".pad_end(256)) == `{"depth_m":0.000,"limit_mps":1.000}`
-    expect send("office", "limit 0".pad_end(257)) == `{"error":"line_too_long"}`
+    expect send("office", "limit 0".pad_end(257)) == refusal("line_too_long")
   })
 }
 
@@ -290,49 +366,37 @@ test "a caller may be silent for 10 minutes, and no longer" {
   with_server(() => {
     command(["start"])
     wait(10m - 10s, jumps: 10)
-    expect not write_bytes("driver", "", 1s).is_closed()
+    expect not is_closed("driver")
     wait(20s)
-    expect write_bytes("driver", "", 1s).is_closed()
+    expect is_closed("driver")
   })
 }
 
 test "a line that takes over 30 s to arrive closes the connection, and isn't run" {
   (delay, is_late) = each((27s, false), (30s, true))
   with_server(() => {
-    _ = write_bytes("slow", "start", 1s)
+    _ = send_bytes("slow", "start")
     wait(delay)
-    expect write_bytes("slow", "", 1s).is_closed() == is_late
-    _ = write_bytes("slow", "\n", 1s)
-    expect ask("status").at("state").text() == if is_late { "idle" } else { "weighing" }
+    expect is_closed("slow") == is_late
+    _ = send_bytes("slow", "\n")
+    expect hoist_state() == if is_late { "idle" } else { "weighing" }
   })
 }
 
 test "a line that's cut off by its caller's leaving isn't run" {
   with_server(() => {
-    _ = write_bytes("passerby", "load 13", 1s)
+    _ = send_bytes("passerby", "load 13")
     close("passerby")
     wait(1s)
     expect ask("status").at("load_setting_kg").int() == 12_000
   })
 }
 
-// Sends these bytes on a new connection, and then closes its sending side or else falls silent.
-// Returns all the replies, and fails if the server resets the connection instead of closing it.
-fn send_and_finish(bytes: [u8], closes: Bool = true) -> List<Text> {
-  caller = net.connect("127.0.0.1", 8090)
-  caller.add(bytes)
-  if closes { Net.shutdown(caller) }
-  var received = List<u8>()
-  while caller.next() is some(more) { received.extend(more) }
-  received.utf8_lossy().lines().map(line => "{line}")
-}
-
 test "an estop with no newline isn't run, and its caller is told so" {
-  done = `{"ok":true,"time_s":0.0}`
   with_server(() => {
-    expect send_and_finish("start\nestop") == [done, `{"error":"unfinished_line"}`]
+    expect send_and_finish("start\nestop") == [ok_at(0.0), refusal("unfinished_line")]
     expect hoist_state() == "weighing"
-    expect send_and_finish("start\nestop\n") == [done, done]
+    expect send_and_finish("start\nestop\n") == [ok_at(0.0), ok_at(0.0)]
     expect hoist_state() == "tripped"
   })
 }
@@ -347,10 +411,10 @@ test "wherever a caller breaks off, each line with words is either run or said t
 
   var expected = List<Text>()
   for has_run in [has_loaded, has_stopped] {
-    if has_run { expected.push(`{"ok":true,"time_s":0.0}`) }
+    if has_run { expected.push(ok_at(0.0)) }
   }
 
-  if is_unfinished { expected.push(`{"error":"unfinished_line"}`) }
+  if is_unfinished { expected.push(refusal("unfinished_line")) }
   with_server(() => {
     expect send_and_finish(sent, closes) == expected
     expect ask("status").at("load_setting_kg").int() == if has_loaded { 13_000 } else { 12_000 }
@@ -362,7 +426,7 @@ test "an unfinished line needn't be a request to get its error" {
   line: List<u8> = each(copy "hello".bytes, [0xff], List.filled(256, u8('x')))
   closes = each(true, false)
   with_server(() => {
-    expect send_and_finish(line, closes) == [`{"error":"unfinished_line"}`]
+    expect send_and_finish(line, closes) == [refusal("unfinished_line")]
   })
 }
 
@@ -394,19 +458,6 @@ test "a shutdown doesn't wait for an idle caller" {
 
 // ## Waiting for ore and for room
 
-fn hoist_state() -> Text { ask("status").at("state").text() }
-
-fn stock(field: Str) -> Int { ask("stocks").at(field).int() }
-
-fn cycle_numbered(number: Int) -> json.Tree {
-  ask("cycles {number - 1}").at("cycles").item(0).tree()
-}
-
-fn times_of(cycle: json.Tree) -> List<F64> {
-  fields = ["cycle_s", "delay_s", "waiting_for_ore_s", "waiting_for_room_s"]
-  fields.map(field => cycle.at(field).float())
-}
-
 fn run_out_of_ore() { command(["feed 0", "start", "advance 3600"]) }
 
 test "a bad rate changes nothing, and a good one changes only the rate" {
@@ -414,7 +465,7 @@ test "a bad rate changes nothing, and a good one changes only the rate" {
     command(["start", "advance 200"])
     before = send("office", "stocks")
     for request in ["feed 1001", "feed -1", "draw 2.5", "draw lots"] {
-      expect send("driver", request) == `{"error":"bad_argument"}`
+      expect send("driver", request) == refusal("bad_argument")
       expect send("office", "stocks") == before
     }
 
@@ -476,7 +527,7 @@ test "ore flows while the hoist is tripped, and doesn't restart it" {
   with_server(() => {
     run_out_of_ore()
     command(["estop"])
-    expect send("driver", "feed unlimited") == `{"ok":true,"time_s":3600.0}`
+    expect send("driver", "feed unlimited") == ok_at(3600.0)
     expect stock("pocket_kg") == 7934
     command(["advance 10"])
     expect (hoist_state(), stock("pocket_kg"), stock("fed_kg")) == ("tripped", 200_000, 392_066)
@@ -525,8 +576,7 @@ test "when the mine, the mill and a driver act together, each command counts" {
   with_server(() => {
     command(["feed 0", "start", "advance 0.1"])
     expect stock("pocket_kg") == 187_854
-    requests = ["feed 1000", "draw 7", "stop"]
-    _ = simulate(only: [], () => tasks.map_index(3, i => send("caller-{i}", requests[i])))
+    _ = send_together(["feed 1000", "draw 7", "stop"])
     command(["advance 36"])
     expect (hoist_state(), stock("pocket_kg"), stock("draw_tph")) == ("idle", 197_854, 7)
   })
@@ -538,27 +588,18 @@ fn fill_small_bin() {
   command(["bin_size 100000", "draw 0", "start", "advance 3600"])
 }
 
-fn state_bin_and_aboard() -> (Text, Int, Int) {
-  (hoist_state(), stock("bin_kg"), ask("production").at("aboard_kg").int())
-}
-
-fn work_and_wait_for_room() -> (F64, F64) {
-  times = ask("times")
-  (times.at("working_s").float(), times.at("waiting_for_room_s").float())
-}
-
 test "a bad size changes nothing, and a good one changes only the size" {
   with_server(() => {
     before = `{"time_s":0.0,"feed_tph":null,"draw_tph":null,"fed_kg":200000,"pocket_kg":200000,`
       + `"flask_kg":0,"bin_kg":0,"bin_size_kg":300000,"drawn_kg":0}`
     expect send("office", "stocks") == before
     for size in ["19999", "2000001", "50000.5", "unlimited"] {
-      expect send("driver", "bin_size {size}") == `{"error":"bad_argument"}`
+      expect send("driver", "bin_size {size}") == refusal("bad_argument")
       expect send("office", "stocks") == before
     }
 
     for size in ["20000", "2000000"] {
-      expect send("driver", "bin_size {size}") == `{"ok":true,"time_s":0.0}`
+      expect send("driver", "bin_size {size}") == ok_at(0.0)
       expect send("office", "stocks") == before.replace("300000", size)
     }
   })
@@ -606,10 +647,10 @@ test "a size that's set during a wind gives the same run as one that was set at 
     expected = queries.map(query => send("office", query))
     for connection in ["driver", "office"] { close(connection) }
 
-    scenarios.start(["--listen", "127.0.0.1:8090", "--rate", "0"])
+    restart_server()
     command(["draw 0", "start", "advance 500"])
     expect (hoist_state(), stock("bin_kg")) == ("winding", 35_928)
-    expect send("driver", "bin_size 100000") == `{"ok":true,"time_s":500.0}`
+    expect send("driver", "bin_size 100000") == ok_at(500.0)
     command(["advance 3100"])
     expect queries.map(query => send("office", query)) == expected
   })
@@ -632,7 +673,7 @@ test "the bin can shrink to the ore that's in it, and no further" {
     fill_small_bin()
     command(["bin_size 400000"])
     before = send("office", "stocks")
-    expect send("driver", "bin_size 95708") == `{"error":"bin_too_full"}`
+    expect send("driver", "bin_size 95708") == refusal("bin_too_full")
     expect (hoist_state(), send("office", "stocks")) == ("weighing", before)
 
     command(["bin_size 95709", "advance 200"])
@@ -653,7 +694,7 @@ test "a load that's on its way keeps its room in the bin, even through a stop" {
     fill_small_bin()
     command(["bin_size 400000", "advance {seconds}", pause])
     expect hoist_state() == shown
-    expect send("driver", "bin_size 107956") == `{"error":"bin_too_full"}`
+    expect send("driver", "bin_size 107956") == refusal("bin_too_full")
     expect stock("bin_size_kg") == 400_000
 
     command(["bin_size 107957", "advance 20", "reset", "start", "advance 200"])
@@ -665,12 +706,11 @@ test "a load that's on its way keeps its room in the bin, even through a stop" {
 test "when the bin shrinks just as a load would set off, only one of them gets the room" {
   with_server(() => {
     command(["bin_size 20000", "draw 0", "start", "advance 170", "bin_size 400000"])
-    requests = ["bin_size 20000", "advance 0.1"]
-    answers = simulate(only: [], () => tasks.map_index(2, i => send("caller-{i}", requests[i])))
-    if answers[0] == `{"ok":true,"time_s":170.0}` {
+    answers = send_together(["bin_size 20000", "advance 0.1"])
+    if answers[0] == ok_at(170.0) {
       expect (hoist_state(), stock("bin_size_kg")) == ("waiting_for_room", 20_000)
     } else {
-      expect answers[0] == `{"error":"bin_too_full"}`
+      expect answers[0] == refusal("bin_too_full")
       expect (hoist_state(), stock("bin_size_kg")) == ("proving", 400_000)
     }
   })
@@ -694,7 +734,7 @@ test "a bucket that comes to rest below the station trips the hoist, and no ore 
     fields = ["loaded_kg", "aboard_kg", "delivered_kg", "spilled_kg"]
     expect fields.map(field => production.at(field).int()) == [12_146, 12_111, 0, 35]
     expect stock("flask_kg") == 11_912
-    expect send("driver", "start") == `{"error":"tripped"}`
+    expect send("driver", "start") == refusal("tripped")
   })
 }
 
@@ -706,8 +746,7 @@ test "after that stop, the hoist proves its motor and carries on with the same l
     command(["advance 200"])
     expect (ask("cycles").at("total").int(), ask("trips").at("total").int()) == (2, 1)
     expect cycle_numbered(1).at("delivered_kg").int() == 12_111
-    fields = ["weighed_kg", "delivered_kg", "spilled_kg"]
-    expect fields.map(field => cycle_numbered(2).at(field).int()) == [11_912, 11_871, 41]
+    expect kilograms_of(cycle_numbered(2)) == [11_912, 11_871, 41]
   })
 }
 
@@ -724,9 +763,8 @@ test "a bucket that its load leaves just within the chute's reach is loaded" {
 test "a bucket that its load would take just out of the chute's reach trips the hoist" {
   with_server(() => {
     slip_for("0.3")
-    page = ask("trips")
-    trip = page.at("trips").item(0)
-    expect (page.at("total").int(), trip.at("cause").text()) == (1, "off_landing")
+    trip = only_trip()
+    expect trip.at("cause").text() == "off_landing"
     expect (trip.at("time_s").float(), trip.at("b_depth_m").float()) == (141.1, 1199.65)
   })
 }
@@ -752,8 +790,7 @@ test "a load that would be more than a bucket holds leaves the rest in the pocke
 test "a sticky gate adds its quarter to the whole load, and the hoist doesn't trip" {
   with_server(() => {
     command(["load 14000", "fault sticky_gate on", "start", "advance 200"])
-    fields = ["weighed_kg", "delivered_kg", "spilled_kg"]
-    expect fields.map(field => cycle_numbered(1).at(field).int()) == [17_713, 14_000, 3713]
+    expect kilograms_of(cycle_numbered(1)) == [17_713, 14_000, 3713]
     expect send("office", "trips") == `{"total":0,"trips":[]}`
   })
 }

@@ -1,4 +1,5 @@
-// These tests run the real main on a simulated network and clock.
+// These tests run the real main on a simulated network and clock. The shared helpers come first,
+// and then each subject's tests, with any setup that only they use.
 import json
 import net
 import tasks
@@ -108,7 +109,7 @@ fn kilograms_of(cycle: json.Tree) -> List<Int> {
   ["weighed_kg", "delivered_kg", "spilled_kg"].map(field => cycle.at(field).int())
 }
 
-// ## Tests
+// ## The example in README.md
 
 test "the example in README.md gives the replies that it shows" {
   with_server(() => {
@@ -129,6 +130,8 @@ test "the example in README.md gives the replies that it shows" {
     expect send("office", "start") == `{"error":"tripped"}`
   })
 }
+
+// ## Starting and ending the server
 
 // Starts the server afresh, and returns what it reports after ten minutes' work.
 fn run_with_seed(seed: Int) -> Text {
@@ -159,6 +162,45 @@ test "a port that's in use ends the program with code 1" {
     expect scenarios.run_command("--listen {address}").exit_code == 1
   })
 }
+
+test "a shutdown doesn't wait for an idle caller" {
+  with_server(() => {
+    _ = send("office", "limit 0")
+    since = checkpoint()
+    send_sigterm()
+    expect since.exit_codes() == [0]
+    elapsed_ms = checkpoint().at - since.at
+    expect elapsed_ms < 1000
+  })
+}
+
+// ## The clock
+
+test "time passes as it really does, unless a rate is chosen" {
+  with_options([], () => {
+    wait(10s)
+    expect 9.8 <= ask("status").at("time_s").float() <= 10.2
+  })
+}
+
+test "time passes by itself at the chosen rate, even if the date is changed" {
+  rate = each(0, 1, 60, 10_000)
+  with_options(["--rate", "{rate}"], () => {
+    move_clock(-1h)
+    wait(10s)
+    time = ask("status").at("time_s").float()
+    expect F64(rate) * 9.8 <= time <= F64(rate) * 10.2
+  })
+}
+
+test "callers that advance time together each get their own step" {
+  with_server(() => {
+    answers = send_together(["advance 1", "advance 1", "advance 1"])
+    expect answers.sorted() == [ok_at(1.0), ok_at(2.0), ok_at(3.0)]
+  })
+}
+
+// ## Hoisting, and the weight of a load
 
 test "one caller starts the hoist, and another sees the ore rise and arrive" {
   with_server(() => {
@@ -192,6 +234,32 @@ test "the smallest loads lose no more than a dribble at the chute" {
   })
 }
 
+test "a load that would be more than a bucket holds leaves the rest in the pocket" {
+  with_server(() => {
+    command(["load 14000", "start", "advance 0.1"])
+    expect ask("status").at("weighed_kg").int() == 14_000
+    expect (stock("flask_kg"), stock("fed_kg")) == (14_000, 214_000)
+
+    for _ in 0..6 { command(["advance 3600"]) }
+    total = ask("production").at("cycles").int()
+    expect total > 100
+    for number in 1..=total {
+      cycle = cycle_numbered(number)
+      expect cycle.at("weighed_kg").int() <= 14_000 and cycle.at("spilled_kg").int() <= 100
+    }
+  })
+}
+
+test "a sticky gate adds its quarter to the whole load, and the hoist doesn't trip" {
+  with_server(() => {
+    command(["load 14000", "fault sticky_gate on", "start", "advance 200"])
+    expect kilograms_of(cycle_numbered(1)) == [17_713, 14_000, 3713]
+    expect send("office", "trips") == `{"total":0,"trips":[]}`
+  })
+}
+
+// ## Faults, emergency stops and resets
+
 test "an emergency stop outlasts its caller, and refuses a start until it's reset" {
   with_server(() => {
     command(["start", "advance 60"])
@@ -206,6 +274,15 @@ test "an emergency stop outlasts its caller, and refuses a start until it's rese
     expect hoist_state() == "stopping"
     expect ask("trips").at("trips").item(0).at("cause").text() == "operator"
     expect send("office", "trips 1") == `{"total":1,"trips":[]}`
+  })
+}
+
+test "when a start and an emergency stop arrive together, the brake stays on" {
+  with_server(() => {
+    _ = send_together(["start", "estop"])
+    command(["advance 60"])
+    expect hoist_state() == "tripped"
+    expect ask("status").at("a").at("depth_m").float() == 1200.0
   })
 }
 
@@ -251,208 +328,56 @@ test "a reset is allowed as soon as the motor shows 130.0 degrees" {
   })
 }
 
-test "when a start and an emergency stop arrive together, the brake stays on" {
+// ## A wind that ends in the wrong place
+
+// The counter slips for this many seconds, after the last marker of the first load's wind.
+fn slip_for(seconds: Str) {
+  command(["start", "advance 133.6", "fault slipping_counter on", "advance {seconds}"])
+  command(["fault slipping_counter off", "advance 200"])
+}
+
+test "a bucket that comes to rest below the station trips the hoist, and no ore is moved" {
   with_server(() => {
-    _ = send_together(["start", "estop"])
-    command(["advance 60"])
-    expect hoist_state() == "tripped"
-    expect ask("status").at("a").at("depth_m").float() == 1200.0
+    slip_for("3")
+    expect send("office", "trips")
+      == `{"total":1,"trips":[{"number":1,"time_s":141.8,"cause":"off_landing",`
+        + `"a_depth_m":-0.962,"b_depth_m":1201.007,"speed_mps":0.000}]}`
+    production = ask("production")
+    fields = ["loaded_kg", "aboard_kg", "delivered_kg", "spilled_kg"]
+    expect fields.map(field => production.at(field).int()) == [12_146, 12_111, 0, 35]
+    expect stock("flask_kg") == 11_912
+    expect send("driver", "start") == refusal("tripped")
   })
 }
 
-test "callers that advance time together each get their own step" {
+test "after that stop, the hoist proves its motor and carries on with the same loads" {
   with_server(() => {
-    answers = send_together(["advance 1", "advance 1", "advance 1"])
-    expect answers.sorted() == [ok_at(1.0), ok_at(2.0), ok_at(3.0)]
+    slip_for("3")
+    command(["reset", "start"])
+    expect hoist_state() == "proving"
+    command(["advance 200"])
+    expect (ask("cycles").at("total").int(), ask("trips").at("total").int()) == (2, 1)
+    expect cycle_numbered(1).at("delivered_kg").int() == 12_111
+    expect kilograms_of(cycle_numbered(2)) == [11_912, 11_871, 41]
   })
 }
 
-test "time passes by itself at the chosen rate, even if the date is changed" {
-  rate = each(0, 1, 60, 10_000)
-  with_options(["--rate", "{rate}"], () => {
-    move_clock(-1h)
-    wait(10s)
-    time = ask("status").at("time_s").float()
-    expect F64(rate) * 9.8 <= time <= F64(rate) * 10.2
-  })
-}
-
-test "time passes as it really does, unless a rate is chosen" {
-  with_options([], () => {
-    wait(10s)
-    expect 9.8 <= ask("status").at("time_s").float() <= 10.2
-  })
-}
-
-test "a caller can ask for the speed limit at a depth, even after a bad argument" {
+// B rests at 1,199.583 m, and its load takes it to 1,200.706 m.
+test "a bucket that its load leaves just within the chute's reach is loaded" {
   with_server(() => {
-    expect send("office", "limit 5000") == refusal("bad_argument")
-    expect send("office", "limit 47") == `{"depth_m":47.000,"limit_mps":8.000}`
+    slip_for("0.2")
+    expect send("office", "trips") == `{"total":0,"trips":[]}`
+    expect cycle_numbered(2).at("delivered_kg").int() == 11_871
   })
 }
 
-test "a line that isn't a request closes the connection, and the lines after it aren't run" {
+// B would sink to 1,200.773 m.
+test "a bucket that its load would take just out of the chute's reach trips the hoist" {
   with_server(() => {
-    heard = send_bytes("stranger", "hello\nlimit 47\n")
-    expect heard.replies == [refusal("unknown_request")] and heard.is_closed
-  })
-}
-
-test "a blank line or a wrong number of words doesn't lose the estop after it" {
-  with_server(() => {
-    lines = "start\n\n  \nload\ncycles 1 2\nestop now\nfault failed_fan\nestop\n"
-    (done, bad) = (ok_at(0.0), refusal("bad_argument"))
-    expect send_bytes("driver", lines).replies == [done, bad, bad, bad, bad, done]
-    expect send("driver", "status").contains(`"state":"tripped"`)
-
-    heard = send_bytes("driver", "statsu\nreset\n")
-    expect heard.replies == [refusal("unknown_request")] and heard.is_closed
-    expect hoist_state() == "tripped"
-  })
-}
-
-// From README.md, the words that begin a request, and how many more may follow them.
-const request_shapes: List<(Text, List<Int>)> = [
-  ("status production stocks times start stop estop reset", [0]),
-  ("cycles trips", [0, 1]),
-  ("limit load feed draw bin_size advance", [1]),
-  ("fault", [2]),
-]
-
-test "no request with the wrong number of words is run, or keeps a later one from running" {
-  space = each(" ", "\t", " \r ")
-  ending = each("\n", "\r\n")
-  argument: List<u8> = each(copy "20000".bytes, copy "estop".bytes, [0xff])
-  var slips = List<u8>(), expected = List<Text>()
-  for (names, counts) in request_shapes {
-    for name in names.words() {
-      for count in 0..=4 {
-        if counts.has(count) { continue }
-        slips.extend(concat([name, concat([space, argument]).repeat(count), ending]))
-        slips.extend(concat([space.repeat(count), ending]))
-        expected.push(refusal("bad_argument"))
-      }
-    }
-  }
-
-  with_server(() => {
-    before = send("office", "status")
-    expect send_bytes("driver", slips).replies == expected
-    expect send("office", "status") == before
-    expect send_bytes("driver", concat([slips, "estop\n"])).replies == expected + [ok_at(0.0)]
-    expect hoist_state() == "tripped"
-  })
-}
-
-test "a blank line is over once it has arrived, so its 30 s don't count against the next" {
-  blank = each("\n", " \r\n")
-  with_server(() => {
-    expect send_bytes("driver", blank).replies == []
-    wait(each(25s, 9m), jumps: 10)
-    expect send_bytes("driver", "est").replies == []
-    wait(25s)
-    expect send("driver", "op") == ok_at(0.0)
-  })
-}
-
-test "a line may have 256 bytes, and no more" {
-  with_server(() => {
-    expect send("office", "limit 0".pad_end(256)) == `{"depth_m":0.000,"limit_mps":1.000}`
-    expect send("office", "limit 0".pad_end(257)) == refusal("line_too_long")
-  })
-}
-
-test "a caller may be silent for 10 minutes, and no longer" {
-  with_server(() => {
-    command(["start"])
-    wait(10m - 10s, jumps: 10)
-    expect not is_closed("driver")
-    wait(20s)
-    expect is_closed("driver")
-  })
-}
-
-test "a line that takes over 30 s to arrive closes the connection, and isn't run" {
-  (delay, is_late) = each((27s, false), (30s, true))
-  with_server(() => {
-    _ = send_bytes("slow", "start")
-    wait(delay)
-    expect is_closed("slow") == is_late
-    _ = send_bytes("slow", "\n")
-    expect hoist_state() == if is_late { "idle" } else { "weighing" }
-  })
-}
-
-test "a line that's cut off by its caller's leaving isn't run" {
-  with_server(() => {
-    _ = send_bytes("passerby", "load 13")
-    close("passerby")
-    wait(1s)
-    expect ask("status").at("load_setting_kg").int() == 12_000
-  })
-}
-
-test "an estop with no newline isn't run, and its caller is told so" {
-  with_server(() => {
-    expect send_and_finish("start\nestop") == [ok_at(0.0), refusal("unfinished_line")]
-    expect hoist_state() == "weighing"
-    expect send_and_finish("start\nestop\n") == [ok_at(0.0), ok_at(0.0)]
-    expect hoist_state() == "tripped"
-  })
-}
-
-test "wherever a caller breaks off, each line with words is either run or said to be unfinished" {
-  script = " load 13000\r\n \t\r\nestop\n"
-  sent = script[..each(0..=script.size)]
-  closes = each(true, false)
-  (has_loaded, has_stopped) = (sent.contains("13000\r\n"), sent.contains("estop\n"))
-  is_unfinished =
-    (sent.contains("l") and not has_loaded) or (sent.contains("e") and not has_stopped)
-
-  var expected = List<Text>()
-  for has_run in [has_loaded, has_stopped] {
-    if has_run { expected.push(ok_at(0.0)) }
-  }
-
-  if is_unfinished { expected.push(refusal("unfinished_line")) }
-  with_server(() => {
-    expect send_and_finish(sent, closes) == expected
-    expect ask("status").at("load_setting_kg").int() == if has_loaded { 13_000 } else { 12_000 }
-    expect hoist_state() == if has_stopped { "tripped" } else { "idle" }
-  })
-}
-
-test "an unfinished line needn't be a request to get its error" {
-  line: List<u8> = each(copy "hello".bytes, [0xff], List.filled(256, u8('x')))
-  closes = each(true, false)
-  with_server(() => {
-    expect send_and_finish(line, closes) == [refusal("unfinished_line")]
-  })
-}
-
-test "HTTP and TLS get no reply and run nothing, even if they're broken off" {
-  tls_hello: List<u8> = [0x16, 3, 1, 2, 0, 1, 0, 1, 0xfc, 3, 3]
-  bytes: List<u8> = each(
-    copy "POST / HTTP/1.1\r\nHost: hoist\r\n\r\nstart\nestop".bytes,
-    copy "GET / HTTP/1.1".bytes,
-    tls_hello + List.filled(506, u8(7)),
-    copy tls_hello[..5],
-  )
-  closes = each(true, false)
-  with_server(() => {
-    expect send_and_finish(bytes, closes) == []
-    expect hoist_state() == "idle"
-  })
-}
-
-test "a shutdown doesn't wait for an idle caller" {
-  with_server(() => {
-    _ = send("office", "limit 0")
-    since = checkpoint()
-    send_sigterm()
-    expect since.exit_codes() == [0]
-    elapsed_ms = checkpoint().at - since.at
-    expect elapsed_ms < 1000
+    slip_for("0.3")
+    trip = only_trip()
+    expect trip.at("cause").text() == "off_landing"
+    expect (trip.at("time_s").float(), trip.at("b_depth_m").float()) == (141.1, 1199.65)
   })
 }
 
@@ -716,81 +641,167 @@ test "when the bin shrinks just as a load would set off, only one of them gets t
   })
 }
 
-// ## A wind that ends in the wrong place
+// ## Lines that aren't good requests
 
-// The counter slips for this many seconds, after the last marker of the first load's wind.
-fn slip_for(seconds: Str) {
-  command(["start", "advance 133.6", "fault slipping_counter on", "advance {seconds}"])
-  command(["fault slipping_counter off", "advance 200"])
-}
-
-test "a bucket that comes to rest below the station trips the hoist, and no ore is moved" {
+test "a caller can ask for the speed limit at a depth, even after a bad argument" {
   with_server(() => {
-    slip_for("3")
-    expect send("office", "trips")
-      == `{"total":1,"trips":[{"number":1,"time_s":141.8,"cause":"off_landing",`
-        + `"a_depth_m":-0.962,"b_depth_m":1201.007,"speed_mps":0.000}]}`
-    production = ask("production")
-    fields = ["loaded_kg", "aboard_kg", "delivered_kg", "spilled_kg"]
-    expect fields.map(field => production.at(field).int()) == [12_146, 12_111, 0, 35]
-    expect stock("flask_kg") == 11_912
-    expect send("driver", "start") == refusal("tripped")
+    expect send("office", "limit 5000") == refusal("bad_argument")
+    expect send("office", "limit 47") == `{"depth_m":47.000,"limit_mps":8.000}`
   })
 }
 
-test "after that stop, the hoist proves its motor and carries on with the same loads" {
+test "a line that isn't a request closes the connection, and the lines after it aren't run" {
   with_server(() => {
-    slip_for("3")
-    command(["reset", "start"])
-    expect hoist_state() == "proving"
-    command(["advance 200"])
-    expect (ask("cycles").at("total").int(), ask("trips").at("total").int()) == (2, 1)
-    expect cycle_numbered(1).at("delivered_kg").int() == 12_111
-    expect kilograms_of(cycle_numbered(2)) == [11_912, 11_871, 41]
+    heard = send_bytes("stranger", "hello\nlimit 47\n")
+    expect heard.replies == [refusal("unknown_request")] and heard.is_closed
   })
 }
 
-// B rests at 1,199.583 m, and its load takes it to 1,200.706 m.
-test "a bucket that its load leaves just within the chute's reach is loaded" {
+test "a blank line or a wrong number of words doesn't lose the estop after it" {
   with_server(() => {
-    slip_for("0.2")
-    expect send("office", "trips") == `{"total":0,"trips":[]}`
-    expect cycle_numbered(2).at("delivered_kg").int() == 11_871
+    lines = "start\n\n  \nload\ncycles 1 2\nestop now\nfault failed_fan\nestop\n"
+    (done, bad) = (ok_at(0.0), refusal("bad_argument"))
+    expect send_bytes("driver", lines).replies == [done, bad, bad, bad, bad, done]
+    expect send("driver", "status").contains(`"state":"tripped"`)
+
+    heard = send_bytes("driver", "statsu\nreset\n")
+    expect heard.replies == [refusal("unknown_request")] and heard.is_closed
+    expect hoist_state() == "tripped"
   })
 }
 
-// B would sink to 1,200.773 m.
-test "a bucket that its load would take just out of the chute's reach trips the hoist" {
-  with_server(() => {
-    slip_for("0.3")
-    trip = only_trip()
-    expect trip.at("cause").text() == "off_landing"
-    expect (trip.at("time_s").float(), trip.at("b_depth_m").float()) == (141.1, 1199.65)
-  })
-}
+// From README.md, the words that begin a request, and how many more may follow them.
+const request_shapes: List<(Text, List<Int>)> = [
+  ("status production stocks times start stop estop reset", [0]),
+  ("cycles trips", [0, 1]),
+  ("limit load feed draw bin_size advance", [1]),
+  ("fault", [2]),
+]
 
-// ## The largest loads
-
-test "a load that would be more than a bucket holds leaves the rest in the pocket" {
-  with_server(() => {
-    command(["load 14000", "start", "advance 0.1"])
-    expect ask("status").at("weighed_kg").int() == 14_000
-    expect (stock("flask_kg"), stock("fed_kg")) == (14_000, 214_000)
-
-    for _ in 0..6 { command(["advance 3600"]) }
-    total = ask("production").at("cycles").int()
-    expect total > 100
-    for number in 1..=total {
-      cycle = cycle_numbered(number)
-      expect cycle.at("weighed_kg").int() <= 14_000 and cycle.at("spilled_kg").int() <= 100
+test "no request with the wrong number of words is run, or keeps a later one from running" {
+  space = each(" ", "\t", " \r ")
+  ending = each("\n", "\r\n")
+  argument: List<u8> = each(copy "20000".bytes, copy "estop".bytes, [0xff])
+  var slips = List<u8>(), expected = List<Text>()
+  for (names, counts) in request_shapes {
+    for name in names.words() {
+      for count in 0..=4 {
+        if counts.has(count) { continue }
+        slips.extend(concat([name, concat([space, argument]).repeat(count), ending]))
+        slips.extend(concat([space.repeat(count), ending]))
+        expected.push(refusal("bad_argument"))
+      }
     }
+  }
+
+  with_server(() => {
+    before = send("office", "status")
+    expect send_bytes("driver", slips).replies == expected
+    expect send("office", "status") == before
+    expect send_bytes("driver", concat([slips, "estop\n"])).replies == expected + [ok_at(0.0)]
+    expect hoist_state() == "tripped"
   })
 }
 
-test "a sticky gate adds its quarter to the whole load, and the hoist doesn't trip" {
+test "a line may have 256 bytes, and no more" {
   with_server(() => {
-    command(["load 14000", "fault sticky_gate on", "start", "advance 200"])
-    expect kilograms_of(cycle_numbered(1)) == [17_713, 14_000, 3713]
-    expect send("office", "trips") == `{"total":0,"trips":[]}`
+    expect send("office", "limit 0".pad_end(256)) == `{"depth_m":0.000,"limit_mps":1.000}`
+    expect send("office", "limit 0".pad_end(257)) == refusal("line_too_long")
+  })
+}
+
+// ## Silence, and lines that never end
+
+test "a caller may be silent for 10 minutes, and no longer" {
+  with_server(() => {
+    command(["start"])
+    wait(10m - 10s, jumps: 10)
+    expect not is_closed("driver")
+    wait(20s)
+    expect is_closed("driver")
+  })
+}
+
+test "a line that takes over 30 s to arrive closes the connection, and isn't run" {
+  (delay, is_late) = each((27s, false), (30s, true))
+  with_server(() => {
+    _ = send_bytes("slow", "start")
+    wait(delay)
+    expect is_closed("slow") == is_late
+    _ = send_bytes("slow", "\n")
+    expect hoist_state() == if is_late { "idle" } else { "weighing" }
+  })
+}
+
+test "a blank line is over once it has arrived, so its 30 s don't count against the next" {
+  blank = each("\n", " \r\n")
+  with_server(() => {
+    expect send_bytes("driver", blank).replies == []
+    wait(each(25s, 9m), jumps: 10)
+    expect send_bytes("driver", "est").replies == []
+    wait(25s)
+    expect send("driver", "op") == ok_at(0.0)
+  })
+}
+
+test "a line that's cut off by its caller's leaving isn't run" {
+  with_server(() => {
+    _ = send_bytes("passerby", "load 13")
+    close("passerby")
+    wait(1s)
+    expect ask("status").at("load_setting_kg").int() == 12_000
+  })
+}
+
+test "an estop with no newline isn't run, and its caller is told so" {
+  with_server(() => {
+    expect send_and_finish("start\nestop") == [ok_at(0.0), refusal("unfinished_line")]
+    expect hoist_state() == "weighing"
+    expect send_and_finish("start\nestop\n") == [ok_at(0.0), ok_at(0.0)]
+    expect hoist_state() == "tripped"
+  })
+}
+
+test "wherever a caller breaks off, each line with words is either run or said to be unfinished" {
+  script = " load 13000\r\n \t\r\nestop\n"
+  sent = script[..each(0..=script.size)]
+  closes = each(true, false)
+  (has_loaded, has_stopped) = (sent.contains("13000\r\n"), sent.contains("estop\n"))
+  is_unfinished =
+    (sent.contains("l") and not has_loaded) or (sent.contains("e") and not has_stopped)
+
+  var expected = List<Text>()
+  for has_run in [has_loaded, has_stopped] {
+    if has_run { expected.push(ok_at(0.0)) }
+  }
+
+  if is_unfinished { expected.push(refusal("unfinished_line")) }
+  with_server(() => {
+    expect send_and_finish(sent, closes) == expected
+    expect ask("status").at("load_setting_kg").int() == if has_loaded { 13_000 } else { 12_000 }
+    expect hoist_state() == if has_stopped { "tripped" } else { "idle" }
+  })
+}
+
+test "an unfinished line needn't be a request to get its error" {
+  line: List<u8> = each(copy "hello".bytes, [0xff], List.filled(256, u8('x')))
+  closes = each(true, false)
+  with_server(() => {
+    expect send_and_finish(line, closes) == [refusal("unfinished_line")]
+  })
+}
+
+test "HTTP and TLS get no reply and run nothing, even if they're broken off" {
+  tls_hello: List<u8> = [0x16, 3, 1, 2, 0, 1, 0, 1, 0xfc, 3, 3]
+  bytes: List<u8> = each(
+    copy "POST / HTTP/1.1\r\nHost: hoist\r\n\r\nstart\nestop".bytes,
+    copy "GET / HTTP/1.1".bytes,
+    tls_hello + List.filled(506, u8(7)),
+    copy tls_hello[..5],
+  )
+  closes = each(true, false)
+  with_server(() => {
+    expect send_and_finish(bytes, closes) == []
+    expect hoist_state() == "idle"
   })
 }

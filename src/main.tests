@@ -174,6 +174,16 @@ test "a shutdown doesn't wait for an idle caller" {
   })
 }
 
+test "a line that's unfinished at a shutdown gets no reply" {
+  with_server(() => {
+    expect send_bytes("slow", "estop") == Heard { replies: [], is_closed: false }
+    since = checkpoint()
+    send_sigterm()
+    expect send_bytes("slow", "") == Heard { replies: [], is_closed: true }
+    expect since.exit_codes() == [0]
+  })
+}
+
 // ## The clock
 
 test "time passes as it really does, unless a rate is chosen" {
@@ -258,6 +268,16 @@ test "a sticky gate adds its quarter to the whole load, and the hoist doesn't tr
   })
 }
 
+test "a gate that sticks overfills only the loads that are weighed afterward" {
+  with_server(() => {
+    command(["load 14000", "feed 0", "start", "advance 0.1"])
+    expect (stock("flask_kg"), stock("pocket_kg")) == (14_000, 186_000)
+    command(["fault sticky_gate on", "advance 400"])
+    expect kilograms_of(cycle_numbered(1)) == [14_000, 13_956, 44]
+    expect kilograms_of(cycle_numbered(2)) == [17_852, 14_000, 3852]
+  })
+}
+
 // ## Faults, emergency stops and resets
 
 test "an emergency stop outlasts its caller, and refuses a start until it's reset" {
@@ -274,6 +294,17 @@ test "an emergency stop outlasts its caller, and refuses a start until it's rese
     expect hoist_state() == "stopping"
     expect ask("trips").at("trips").item(0).at("cause").text() == "operator"
     expect send("office", "trips 1") == `{"total":1,"trips":[]}`
+  })
+}
+
+test "a reset waits for an exact standstill, even if the speed shows as zero" {
+  with_server(() => {
+    command(["start", "advance 27.5", "estop", "advance 1.5"])
+    expect send("office", "status").contains(`"speed_mps":0.000,`)
+    expect send("driver", "reset") == refusal("still_moving")
+    command(["advance 0.1"])
+    expect send("driver", "reset") == ok_at(29.1)
+    expect hoist_state() == "idle"
   })
 }
 
@@ -295,6 +326,15 @@ test "a caller can cause a failure, and the office is told why the hoist stopped
     command(["fault stuck_drive off", "reset", "start", "advance 60"])
     expect ask("production").at("cycles").int() == 1
     expect ask("production").at("trips").int() == 1
+  })
+}
+
+test "faults are listed in the order that they began" {
+  with_server(() => {
+    command(["fault sticky_gate on", "fault failed_fan on", "fault weak_motor off"])
+    expect send("office", "status").contains(`"faults":["sticky_gate","failed_fan"]`)
+    command(["fault sticky_gate off", "fault sticky_gate on"])
+    expect send("office", "status").contains(`"faults":["failed_fan","sticky_gate"]`)
   })
 }
 
@@ -378,6 +418,20 @@ test "a bucket that its load would take just out of the chute's reach trips the 
     trip = only_trip()
     expect trip.at("cause").text() == "off_landing"
     expect (trip.at("time_s").float(), trip.at("b_depth_m").float()) == (141.1, 1199.65)
+  })
+}
+
+test "a hoist that's stopped short of its landing is judged only when it finishes the wind" {
+  with_server(() => {
+    command(["start", "advance 133.6", "fault slipping_counter on", "advance 3"])
+    command(["fault slipping_counter off", "stop", "advance 20"])
+    expect (hoist_state(), ask("status").at("b").at("depth_m").float()) == ("idle", 1197.985)
+    expect send("office", "trips") == `{"total":0,"trips":[]}`
+
+    command(["start", "advance 20"])
+    trip = only_trip()
+    expect trip.at("cause").text() == "off_landing"
+    expect (trip.at("time_s").float(), trip.at("b_depth_m").float()) == (161.7, 1201.008)
   })
 }
 
@@ -628,6 +682,21 @@ test "a load that's on its way keeps its room in the bin, even through a stop" {
   })
 }
 
+test "a load that has stopped off its landing is still on its way, and keeps its room" {
+  with_server(() => {
+    command(["draw 0", "start", "advance 271.2", "fault slipping_counter on", "advance 3"])
+    command(["fault slipping_counter off", "advance 100"])
+    trip = only_trip()
+    expect trip.at("cause").text() == "off_landing"
+    expect (trip.at("time_s").float(), trip.at("a_depth_m").float()) == (279.4, 1201.009)
+    expect state_bin_and_aboard() == ("tripped", 12_111, 11_871)
+    expect send("driver", "bin_size 23981") == refusal("bin_too_full")
+
+    command(["bin_size 23982", "reset", "start", "advance 100"])
+    expect (hoist_state(), stock("bin_kg")) == ("waiting_for_room", 23_982)
+  })
+}
+
 test "when the bin shrinks just as a load would set off, only one of them gets the room" {
   with_server(() => {
     command(["bin_size 20000", "draw 0", "start", "advance 170", "bin_size 400000"])
@@ -710,6 +779,26 @@ test "a line may have 256 bytes, and no more" {
   })
 }
 
+test "even a blank line is too long at 257 bytes, and the lines after it aren't run" {
+  with_server(() => {
+    expect send("office", " ".repeat(256) + "\nlimit 47") == `{"depth_m":47.000,"limit_mps":8.000}`
+    heard = send_bytes("driver", " ".repeat(257) + "\nestop\n")
+    expect heard.replies == [refusal("line_too_long")] and heard.is_closed
+    expect hoist_state() == "idle"
+  })
+}
+
+test "a line that isn't UTF-8 is unknown, unless it has the wrong number of words for a request" {
+  x: List<u8> = [0xff]
+  with_server(() => {
+    heard = send_bytes("driver", concat(["load ", x, " ", x, "\nlimit 47\nload ", x, "\nestop\n"]))
+    limit = `{"depth_m":47.000,"limit_mps":8.000}`
+    expect heard.replies == [refusal("bad_argument"), limit, refusal("unknown_request")]
+    expect heard.is_closed
+    expect hoist_state() == "idle"
+  })
+}
+
 // ## Silence, and lines that never end
 
 test "a caller may be silent for 10 minutes, and no longer" {
@@ -784,7 +873,7 @@ test "wherever a caller breaks off, each line with words is either run or said t
 }
 
 test "an unfinished line needn't be a request to get its error" {
-  line: List<u8> = each(copy "hello".bytes, [0xff], List.filled(256, u8('x')))
+  line: List<u8> = each(copy "hello".bytes, copy "GET /".bytes, [0xff], List.filled(256, u8('x')))
   closes = each(true, false)
   with_server(() => {
     expect send_and_finish(line, closes) == [refusal("unfinished_line")]

@@ -24,10 +24,10 @@ pub proof fn spillage_is_the_rest(cycles: [Cycle]) {
 
 // No cycle is credited with more than its own load, which would make its spillage negative.
 pub spec fn loads_are_possible(hoist: Hoist, logbook: Logbook) -> Bool {
-  rising = hoist.next_to_load.partner()
-  aboard = hoist.ore.aboard.get(rising)
+  next_to_tip = hoist.next_to_load.partner()
+  aboard = hoist.ore.aboard.get(next_to_tip)
   current = logbook.current else return aboard == 0 and logbook.cycles.total == 0
-  current.bucket == rising
+  current.bucket == next_to_tip
     and 0 <= current.delivered <= current.weighed - aboard
     and every cycle in logbook.cycles.entries { 0 <= cycle.delivered <= cycle.weighed }
 }

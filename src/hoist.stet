@@ -1,5 +1,10 @@
 // The whole hoist, and its cycle: weigh a load, prove the motor, wind, and then load and tip.
 // It uses no clock, so the same seed and commands always give the same run.
+//
+// The buckets are named for what happens to them next. While a load is weighed, `next_to_load` is
+// empty at the dump, and `next_to_tip` is at the station with its load *waiting to leave*. From
+// then until it has all been tipped, that load is *on its way*. Then the buckets swap names. (Only
+// the first load is different, since bucket A starts at the station.)
 import random
 import ./counter { Counter }
 import ./drive
@@ -118,6 +123,16 @@ pub spec fn Hoist.poured(self) -> Int {
 
 pub fn Hoist.new(seed: Int) -> Hoist { Hoist { rng: random.new(seed) } }
 
+fn Hoist.next_to_tip(self) -> Bucket { @next_to_load.partner() }
+
+fn Hoist.kg_waiting_to_leave(self) -> Int {
+  if @stage is :weighing { @ore.aboard.get(@next_to_tip()) } else { 0 }
+}
+
+fn Hoist.kg_on_its_way(self) -> Int {
+  if @stage is :weighing { 0 } else { @ore.aboard.get(@next_to_tip()) }
+}
+
 pub fn Hoist.depth(self, bucket: Bucket) -> Int { ropes.depth(bucket, @drum.position, @ore.aboard) }
 
 pub fn Hoist.imbalance(self) -> Int { ropes.imbalance(@drum.position, @ore.aboard) }
@@ -138,7 +153,7 @@ pub fn Hoist.activity(self) -> Activity {
 
   activity = activity_for(@drum.brake, @is_started, @stage)
   if activity is not :weighing { return activity }
-  if @stocks.room_in_bin() < @ore.aboard.get(@next_to_load.partner()) { return :waiting_for_room }
+  if @stocks.room_in_bin() < @kg_waiting_to_leave() { return :waiting_for_room }
   if @stocks.pocket < @load_setting { return :waiting_for_ore }
   :weighing
 }
@@ -192,9 +207,10 @@ pub fn Hoist.obey(edit self, command: Command) fails Refusal {
 
   // A size is refused just when it wouldn't hold the ore that's in the bin or on its way there.
   spec has_set_off = old @stage is :winding | :loading
-  spec coming = if has_set_off { (old @ore).aboard.get((old @next_to_load).partner()) } else { 0 }
+  spec next_to_tip = (old @next_to_load).partner()
+  spec on_its_way = if has_set_off { (old @ore).aboard.get(next_to_tip) } else { 0 }
   claim if command is :set_bin_size(size) {
-    fails == (size < old @stocks.bin + coming)
+    fails == (size < old @stocks.bin + on_its_way)
   } else if fails {
     old @drum.brake is :tripped(_) and command is :start | :reset
   }
@@ -233,8 +249,7 @@ fn Hoist.reset(edit self) {
 
 // The hoist waits for room only at the station, so a load that has set off keeps the room it had.
 fn Hoist.set_bin_size(edit self, size: BinSize) {
-  on_its_way = if @stage is :weighing { 0 } else { @ore.aboard.get(@next_to_load.partner()) }
-  if size < @stocks.bin + on_its_way { fail Refusal.bin_too_full }
+  if size < @stocks.bin + @kg_on_its_way() { fail Refusal.bin_too_full }
 
   @stocks.resize_bin(size)
 }
@@ -262,9 +277,9 @@ pub fn Hoist.tick(edit self) {
   }
 
   // Whatever the bin holds, all that's tipped is delivered.
-  spec rising = (old @next_to_load).partner()
-  claim @ore.delivered + @ore.aboard.get(rising)
-    == old @ore.delivered + (old @ore).aboard.get(rising)
+  spec next_to_tip = (old @next_to_load).partner()
+  claim @ore.delivered + @ore.aboard.get(next_to_tip)
+    == old @ore.delivered + (old @ore).aboard.get(next_to_tip)
 
   // A stop for `off_landing` keeps the loads, and leaves the wind to be finished. It takes a
   // counter that's over 4 cm out.
@@ -388,9 +403,8 @@ fn Hoist.load_and_tip(edit self) {
   landings.transfer(edit @ore, edit @flask, @next_to_load, edit @rng)
   @stocks.add_to_bin(@ore.delivered - delivered_before)
 
-  upper = @next_to_load.partner()
-  if @flask == 0 and @ore.aboard.get(upper) == 0 {
-    @next_to_load = upper
+  if @flask == 0 and @kg_on_its_way() == 0 {
+    @next_to_load = @next_to_tip()
     @stage = :weighing
   }
 }

@@ -49,20 +49,20 @@ pub fn can_load(bucket: Bucket, position: Position, weighed: Size) -> Bool {
 
 fn is_at_chute(depth: Int) -> Bool { (depth - station_depth).abs() <= chute_reach }
 
-// The lower bucket is within 0.75 m of the station, and its partner within 2 m of the dump.
-pub spec fn are_in_reach(lower: Bucket, position: Position, payloads: ore.Payloads) -> Bool {
-  (ropes.depth(lower, position, payloads) - 1200 * meter).abs() <= 750 * millimeter
-    and ropes.depth(lower.partner(), position, payloads).abs() <= 2 * meter
+// The next bucket to load is within 0.75 m of the station, and its partner within 2 m of the dump.
+pub spec fn are_in_reach(next_to_load: Bucket, position: Position, payloads: ore.Payloads) -> Bool {
+  (ropes.depth(next_to_load, position, payloads) - 1200 * meter).abs() <= 750 * millimeter
+    and ropes.depth(next_to_load.partner(), position, payloads).abs() <= 2 * meter
 }
 
-// For one tick, pours from the flask into the lower bucket, and tips its partner.
-pub fn transfer(edit stock: Ore, edit flask: Size, lower: Bucket, edit rng: random.Rng) {
+// For one tick, pours from the flask into the next bucket to load, and tips its partner.
+pub fn transfer(edit stock: Ore, edit flask: Size, next_to_load: Bucket, edit rng: random.Rng) {
   // All that leaves the flask is counted as loaded.
   claim stock.loaded + flask == old stock.loaded + old flask
 
   poured = min(flask, pour_rate)
   dribble = if rng.below(dribble_ratio) < poured { 1 } else { 0 }
-  stock.pour(lower, poured, missed: dribble)
+  stock.pour(next_to_load, poured, missed: dribble)
   flask -= poured
-  stock.tip(lower.partner(), tip_rate)
+  stock.tip(next_to_load.partner(), tip_rate)
 }

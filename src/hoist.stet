@@ -151,21 +151,17 @@ pub fn Hoist.activity(self) -> Activity {
   claim (result is :waiting_for_ore) == (would_weigh and has_room and not has_ore)
   claim (result is :weighing) == (would_weigh and has_room and has_ore)
 
-  activity = activity_for(@drum.brake, @is_started, @stage)
-  if activity is not :weighing { return activity }
-  if @stocks.room_in_bin() < @kg_waiting_to_leave() { return :waiting_for_room }
-  if @stocks.pocket < @load_setting { return :waiting_for_ore }
-  :weighing
-}
-
-table activity_for(brake: drum.Brake, is_started: Bool, stage: Stage) -> Activity {
-  :tripped(_) | _     | _         => :tripped
-  :released   | true  | _         => :winding
-  :released   | false | _         => :stopping
-  :set        | false | _         => :idle
-  :set        | true  | :weighing => :weighing
-  :set        | true  | :winding  => :proving
-  :set        | true  | :loading  => :loading
+  match (@drum.brake, @is_started, @stage) {
+    (:tripped(_), _, _) => :tripped
+    (:released, true, _) => :winding
+    (:released, false, _) => :stopping
+    (:set, false, _) => :idle
+    (:set, true, :weighing) if @stocks.room_in_bin() < @kg_waiting_to_leave() => :waiting_for_room
+    (:set, true, :weighing) if @stocks.pocket < @load_setting => :waiting_for_ore
+    (:set, true, :weighing) => :weighing
+    (:set, true, :winding) => :proving
+    (:set, true, :loading) => :loading
+  }
 }
 
 // ## Commands

@@ -369,22 +369,33 @@ fn Hoist.prove_torque(edit self) {
   if @drum.brake is :set and @proving_time >= proving_time_limit { @drum.trip(:torque_not_proved) }
 }
 
+// The brake sets once the counter says that the wind is over, or once a `stop` has slowed the drum.
 fn Hoist.wind(edit self) {
   proved require @drum.brake is not :set
 
   depth_before = @depth(:a)
   @drum.turn(@motor.force, @ore.aboard)
+  @update_counter(depth_before)
+
+  has_arrived = drive.has_arrived(@counter.position, @target())
+  if has_arrived or not @is_started { @drum.park() }
+  if has_arrived and @drum.brake is :set { @judge_landing() }
+}
+
+// Counts this tick's travel, and corrects the count if bucket A has passed a marker since it was at
+// `depth_before`.
+fn Hoist.update_counter(edit self, depth_before: Int) {
   drift = if @faults.has(:slipping_counter) { counter.slipping_drift } else { @drift }
   @counter.count(@drum.speed, drift)
   if counter.marker_between(depth_before, @depth(:a)) is some(marker) {
     if not @counter.correct(marker, @drum.position) { @drum.trip(:marker_mismatch) }
   }
+}
 
-  has_arrived = drive.has_arrived(@counter.position, @target())
-  if has_arrived or not @is_started { @drum.park() }
-  if not has_arrived or @drum.brake is not :set { return }
+// The counter may have slipped since the last marker, so this goes by where the bucket really is.
+fn Hoist.judge_landing(edit self) {
+  proved require @stage is :winding and @drum.brake is :set
 
-  // The counter may have slipped since the last marker, so this goes by where the bucket really is.
   if landings.can_load(@next_to_load, @drum.position, @weighed) {
     @stage = :loading
   } else {

@@ -353,9 +353,8 @@ fn Hoist.target(self) -> Int { landings.loading_position(@next_to_load, @weighed
 fn Hoist.weigh(edit self) {
   proved require @activity() is :weighing
 
-  load = landings.weigh_load(@load_setting, edit @rng)
-  gated = if @faults.has(:sticky_gate) { load + load / 4 } else { min(load, ore.bucket_capacity) }
-  @weighed = min(gated, @stocks.pocket)
+  is_sticky = @faults.has(:sticky_gate)
+  @weighed = landings.weigh_load(@load_setting, is_sticky, @stocks.pocket, edit @rng)
   @stocks.take_from_pocket(@weighed)
   @flask = @weighed
   @drift = @rng.between(-counter.max_healthy_drift, counter.max_healthy_drift)

@@ -19,8 +19,21 @@ const dribble_ratio = 300
 // How far from the station a bucket can be and still catch the ore.
 const chute_reach = 750 * millimeter
 
-// Fills the weighing flask, and returns what it holds. Its gate is accurate to 3%.
-pub fn weigh_load(setting: LoadSetting, edit rng: random.Rng) -> Size {
+// The kilograms that the gate lets into the weighing flask. A healthy gate shuts at what a bucket
+// holds, and a sticky one adds a quarter. Neither can give more than the pocket has.
+pub fn weigh_load(
+  setting: LoadSetting,
+  is_sticky: Bool,
+  pocket: Size,
+  edit rng: random.Rng,
+) -> Size {
+  measured = measure_load(setting, edit rng)
+  gated = if is_sticky { measured + measured / 4 } else { min(measured, ore.bucket_capacity) }
+  min(gated, pocket)
+}
+
+// The gate is accurate to 3%.
+fn measure_load(setting: LoadSetting, edit rng: random.Rng) -> Size {
   spread = setting * 3 / 100
   setting - spread + rng.below(2 * spread + 1)
 }

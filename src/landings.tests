@@ -3,10 +3,22 @@ fn load(edit stock: Ore, bucket: Bucket, kg: Size) {
   while flask > 0 { transfer(edit stock, edit flask, bucket, edit rng) }
 }
 
-test "a weighed load is within 3% of the setting" (setting: LoadSetting, seed: u8) {
+test "a measured load is within 3% of the setting" (setting: LoadSetting, seed: u8) {
   var rng = random.new(seed)
-  weighed = weigh_load(setting, edit rng)
-  expect setting * 97 <= weighed * 100 <= setting * 103
+  measured = measure_load(setting, edit rng)
+  expect setting * 97 <= measured * 100 <= setting * 103
+}
+
+// This seed measures 14,171 kg.
+test "a load is cut to a bucket unless the gate is sticky, and always to what the pocket has" {
+  (is_sticky, pocket, weighed) = each(
+    (false, 200_000, 14_000),
+    (false, 13_999, 13_999),
+    (true, 200_000, 17_713),
+    (true, 15_000, 15_000),
+  )
+  var rng = random.new(1)
+  expect weigh_load(14_000, is_sticky, pocket, edit rng) == weighed
 }
 
 test "with the allowance for stretch, only a dribble is spilled" {

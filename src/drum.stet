@@ -1,5 +1,6 @@
-// The drum, its brake and its governor. The safety rules are all here, and they hold whatever the
-// drive asks for. The governor is geared to the drum, so it doesn't rely on the position counter.
+// The drum, its brake and its governor, whose rules hold whatever the drive asks for. The governor
+// is geared to the drum, so it doesn't rely on the position counter. It trips for speed and for an
+// overwind, and hoist.stet trips for the other causes.
 import json { Json }
 import ./motor { Force }
 import ./ore { Payloads }

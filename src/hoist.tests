@@ -352,14 +352,14 @@ test "a sticky gate overfills the bucket, and the excess is spilled" {
 test "a counter that's wrong after the last marker trips the hoist, whether it's high or low" {
   var hoist = lifted_to(9 * meter)
   hoist.counter = Counter(hoist.drum.position + each(-3, -1, 1) * meter)
-  (stock, flask) = (hoist.ore, hoist.flask)
+  (ore, flask) = (hoist.ore, hoist.flask)
   hoist.run_for(minute)
   expect hoist.drum.trip_cause() == :off_landing
-  expect (hoist.ore, hoist.flask) == (stock, flask)
+  expect (hoist.ore, hoist.flask) == (ore, flask)
 
   for command in [Command.reset, :start] { hoist.obey(command) }
   hoist.run_until(now => now.next_to_load is :a)
-  expect hoist.ore.delivered == stock.aboard.a
+  expect hoist.ore.delivered == ore.aboard.a
   expect hoist.ore.spilled < 150
 }
 

@@ -68,14 +68,16 @@ pub spec fn are_in_reach(next_to_load: Bucket, position: Position, payloads: ore
     and ropes.depth(next_to_load.partner(), position, payloads).abs() <= 2 * meter
 }
 
-// For one tick, pours from the flask into the next bucket to load, and tips its partner.
-pub fn transfer(edit stock: Ore, edit flask: Size, next_to_load: Bucket, edit rng: random.Rng) {
+// For one tick, pours from the flask into the next bucket to load, and tips its partner. It
+// doesn't look at where they are, so call it only where `can_load` allows. The hoist asks that in
+// `judge_landing`, before it begins loading.
+pub fn transfer(edit ore: Ore, edit flask: Size, next_to_load: Bucket, edit rng: random.Rng) {
   // All that leaves the flask is counted as loaded.
-  claim stock.loaded + flask == old stock.loaded + old flask
+  claim ore.loaded + flask == old ore.loaded + old flask
 
   poured = min(flask, pour_rate)
   dribble = if rng.below(dribble_ratio) < poured { 1 } else { 0 }
-  stock.pour(next_to_load, poured, missed: dribble)
+  ore.pour(next_to_load, poured, missed: dribble)
   flask -= poured
-  stock.tip(next_to_load.partner(), tip_rate)
+  ore.tip(next_to_load.partner(), tip_rate)
 }

@@ -1,6 +1,6 @@
-fn load(edit stock: Ore, bucket: Bucket, kg: Size) {
+fn load(edit ore: Ore, bucket: Bucket, kg: Size) {
   var flask: Size = kg, rng = random.new(1)
-  while flask > 0 { transfer(edit stock, edit flask, bucket, edit rng) }
+  while flask > 0 { transfer(edit ore, edit flask, bucket, edit rng) }
 }
 
 test "a measured load is within 3% of the setting" (setting: LoadSetting, seed: u8) {
@@ -23,25 +23,25 @@ test "a load is cut to a bucket unless the gate is sticky, and always to what th
 
 test "with the allowance for stretch, only a dribble is spilled" {
   bucket = each(Bucket.all)
-  var stock = Ore()
+  var ore = Ore()
   expect can_load(bucket, loading_position(bucket, 14_000), 14_000)
-  load(edit stock, bucket, 14_000)
-  expect stock.loaded == 14_000
-  expect 0 < stock.spilled < 70
+  load(edit ore, bucket, 14_000)
+  expect ore.loaded == 14_000
+  expect 0 < ore.spilled < 70
 }
 
 test "about 0.3% is spilled at the chute, whatever the size of the loads" (
   kg: LoadSetting,
   seed: Int,
 ) {
-  var stock = Ore(), rng = random.new(seed), bucket = Bucket.a
-  while stock.loaded < 1_000_000 {
+  var ore = Ore(), rng = random.new(seed), bucket = Bucket.a
+  while ore.loaded < 1_000_000 {
     var flask: Size = kg
-    while flask > 0 { transfer(edit stock, edit flask, bucket, edit rng) }
+    while flask > 0 { transfer(edit ore, edit flask, bucket, edit rng) }
     bucket = bucket.partner()
   }
 
-  expect 2900 < stock.spilled < 3800
+  expect 2900 < ore.spilled < 3800
 }
 
 // About 7,950 kg stretches the rope by the chute's reach.
@@ -53,10 +53,10 @@ test "without the allowance, a heavy load would sink its bucket away from the ch
 }
 
 test "one bucket is tipped while its partner is loaded" {
-  var stock = Ore()
-  stock.pour(:b, 5000, missed: 0)
-  load(edit stock, :a, 12_000)
-  expect (stock.aboard.b, stock.delivered) == (0, 5000)
+  var ore = Ore()
+  ore.pour(:b, 5000, missed: 0)
+  load(edit ore, :a, 12_000)
+  expect (ore.aboard.b, ore.delivered) == (0, 5000)
 }
 
 // By hand, 14,000 kg * 9.81 * 1,249.43 m / 130 MN is 1.31997 m.

@@ -1,4 +1,6 @@
-// Where the ore is. Only this module can move any, and it can't lose a kilogram.
+// The ore that has been poured, which is aboard, delivered or spilled. Only this module can change
+// those counts, and it can't lose a kilogram. The pocket and the bin are in stocks.stet, and the
+// flask is in hoist.stet.
 
 pub const bucket_capacity = 14_000
 

@@ -193,14 +193,14 @@ fn production(state: State) -> Production {
   claim result.spilled_kg == state.hoist.ore.spilled
   claim result.cycles == state.logbook.cycles.total and result.trips == state.logbook.trips.total
 
-  stock = state.hoist.ore
+  ore = state.hoist.ore
   Production {
     time_s: seconds(state.hoist.now),
-    delivered_t: units.tons(stock.delivered),
-    loaded_kg: stock.loaded,
-    aboard_kg: stock.aboard.a + stock.aboard.b,
-    delivered_kg: stock.delivered,
-    spilled_kg: stock.spilled,
+    delivered_t: units.tons(ore.delivered),
+    loaded_kg: ore.loaded,
+    aboard_kg: ore.aboard.a + ore.aboard.b,
+    delivered_kg: ore.delivered,
+    spilled_kg: ore.spilled,
     cycles: state.logbook.cycles.total,
     last_cycle_s: state.logbook.cycles.latest().map(cycle => seconds(cycle.working_time)),
     mean_cycle_s: state.logbook.mean_cycle_time().map(seconds),

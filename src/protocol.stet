@@ -45,19 +45,26 @@ table Verb   | fewest: Int | most: Int {
 // Whether a line has no words, and so asks for nothing.
 pub fn is_blank(line: [u8]) -> Bool { line.trim().is_empty() }
 
-pub fn parse(line: [u8]) -> Request {
-  text = line.utf8_lossy()
-  words = text.words().list()
-  name = words.first() else fail BadRequest.unknown_request
+// Returns none for a blank line.
+pub fn parse(line: [u8]) -> Request? {
+  words = line.words().list()
+  name = decode(try words.first())
   verb = Verb.from_name(name) else fail BadRequest.unknown_request
+
+  // The arguments are counted before they're decoded. A known word with too few or too many is a
+  // slip, whatever their bytes, and `unknown_request` would close the connection.
   arguments = words[1..]
   if arguments.size < verb.fewest or arguments.size > verb.most { fail BadRequest.bad_argument }
-  if line.utf8() is none { fail BadRequest.unknown_request }
-
-  parse_arguments(verb, arguments) else fail BadRequest.bad_argument
+  parse_arguments(verb, arguments.map(word => decode(word)))
 }
 
-fn parse_arguments(verb: Verb, arguments: [Str]) -> Request? {
+// Bytes that aren't UTF-8 suggest another protocol.
+fn decode(word: [u8]) -> Str { word.utf8() else fail BadRequest.unknown_request }
+
+// ## Arguments
+
+// This and each function below fails with `bad_argument` for a word that it can't accept.
+fn parse_arguments(verb: Verb, arguments: [Str]) -> Request {
   require verb.fewest <= arguments.size <= verb.most
 
   match verb {
@@ -65,44 +72,58 @@ fn parse_arguments(verb: Verb, arguments: [Str]) -> Request? {
     :production => :query(:production)
     :stocks => :query(:stocks)
     :times => :query(:times)
-    :limit => :query(:limit(try parse_depth(arguments[0])))
-    :cycles => :query(:cycles(try parse_number(arguments.first() else "0")))
-    :trips => :query(:trips(try parse_number(arguments.first() else "0")))
+    :limit => :query(:limit(parse_depth(arguments[0])))
+    :cycles => :query(:cycles(parse_entry_number(arguments.first() else "0")))
+    :trips => :query(:trips(parse_entry_number(arguments.first() else "0")))
     :start => :command(:start)
     :stop => :command(:stop)
     :estop => :command(:emergency_stop)
     :reset => :command(:reset)
-    :load => :command(:set_load(try parse_load(arguments[0])))
+    :load => :command(:set_load(parse_load(arguments[0])))
     :feed => :command(:set_feed(parse_rate(arguments[0])))
     :draw => :command(:set_draw(parse_rate(arguments[0])))
-    :bin_size => :command(:set_bin_size(try parse_size(arguments[0])))
-    :fault => :command(try parse_fault(arguments[0], arguments[1]))
-    :advance => :advance(try parse_step(arguments[0]))
+    :bin_size => :command(:set_bin_size(parse_bin_size(arguments[0])))
+    :fault => :command(parse_fault(arguments[0], arguments[1]))
+    :advance => :advance(parse_step(arguments[0]))
   }
 }
 
-fn parse_depth(word: Str) -> Int? {
-  depth = try Meters.read(word)
-  if depth < units.meters(shaft.top) or depth > units.meters(shaft.bottom) { return none }
+fn parse_depth(word: Str) -> Int {
+  depth = Meters.read(word) else fail BadRequest.bad_argument
+  is_in_shaft = units.meters(shaft.top) <= depth <= units.meters(shaft.bottom)
+  if not is_in_shaft { fail BadRequest.bad_argument }
   depth.units * millimeter
 }
 
-fn parse_number(word: Str) -> Size? { Size.of(try word.to_int()) }
+fn parse_int(word: Str) -> Int { word.to_int() else fail BadRequest.bad_argument }
 
-fn parse_load(word: Str) -> LoadSetting? { LoadSetting.of(try word.to_int()) }
-
-fn parse_size(word: Str) -> BinSize? { BinSize.of(try word.to_int()) }
-
-fn parse_rate(word: Str) -> TonsPerHour? {
-  if word == "unlimited" { return none }
-  number = word.to_int() else fail BadRequest.bad_argument
-  TonsPerHour.of(number) else fail BadRequest.bad_argument
+// The number of a cycle or a stop.
+fn parse_entry_number(word: Str) -> Size {
+  Size.of(parse_int(word)) else fail BadRequest.bad_argument
 }
 
-fn parse_fault(name: Str, switch: Str) -> Command? {
-  if switch is not "on" | "off" { return none }
-  :set_fault(try Fault.from_name(name), switch == "on")
+fn parse_load(word: Str) -> LoadSetting {
+  LoadSetting.of(parse_int(word)) else fail BadRequest.bad_argument
+}
+
+fn parse_bin_size(word: Str) -> BinSize {
+  BinSize.of(parse_int(word)) else fail BadRequest.bad_argument
+}
+
+// As in a Flow, there's no rate if it's unlimited.
+fn parse_rate(word: Str) -> TonsPerHour? {
+  if word == "unlimited" { return none }
+  TonsPerHour.of(parse_int(word)) else fail BadRequest.bad_argument
+}
+
+fn parse_fault(name: Str, switch: Str) -> Command {
+  fault = Fault.from_name(name) else fail BadRequest.bad_argument
+  if switch is not "on" | "off" { fail BadRequest.bad_argument }
+  :set_fault(fault, switch == "on")
 }
 
 // A tenth of a second is a tick.
-fn parse_step(word: Str) -> Step? { Step.of((try Seconds.read(word)).units) }
+fn parse_step(word: Str) -> Step {
+  seconds = Seconds.read(word) else fail BadRequest.bad_argument
+  Step.of(seconds.units) else fail BadRequest.bad_argument
+}

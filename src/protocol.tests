@@ -6,7 +6,7 @@ test "a depth has to be in the shaft" {
 }
 
 test "a line that isn't a request is unknown" {
-  expect parse(each("", "LIMIT 1", "hello", "now estop", "estop!")) fails :unknown_request
+  expect parse(each("LIMIT 1", "hello", "now estop", "estop!")) fails :unknown_request
   expect parse(concat([each("", "estop", "load "), [0xff]])) fails :unknown_request
 }
 
@@ -17,6 +17,8 @@ test "a known word with too few or too many after it has a bad argument" {
 test "a line is blank just when it has no words" (line: List<u8>) {
   expect is_blank(line) == (line.words().count() == 0)
 }
+
+test "a blank line asks for nothing" { expect parse(each("", " ", "\t \r")) is none }
 
 test "a load has to fit in a bucket" {
   expect parse("load 1") == :command(:set_load(1))

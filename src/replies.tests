@@ -6,7 +6,7 @@ import ./units { second }
 fn state_after(requests: [Str]) -> State {
   var simulation = State(1)
   for request in requests {
-    match protocol.parse(request) {
+    match protocol.parse(request) else panic("a request is blank") {
       :command(command) => simulation.obey(command)
       :advance(step) => simulation.advance(step)
       :query(_) => panic("a query changes nothing")

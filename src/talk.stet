@@ -27,9 +27,7 @@ pub fn handle_connection(edit connection: listener.Connection) {
       return
     }
 
-    if protocol.is_blank(line) { continue }
-
-    request = protocol.parse(line) catch problem {
+    parsed = protocol.parse(line) catch problem {
       connection.send("{replies.error(problem.name)}\n")
 
       // The caller may be speaking another protocol, so its later lines mustn't run as commands.
@@ -37,7 +35,7 @@ pub fn handle_connection(edit connection: listener.Connection) {
       continue
     }
 
-    connection.send("{respond(request)}\n")
+    if parsed is some(request) { connection.send("{respond(request)}\n") }
   }
 }
 

@@ -19,16 +19,13 @@ pub const options: listener.Options = listener.Options {
 pub fn handle_connection(edit connection: listener.Connection) {
   loop {
     connection.mark_idle()  // A shutdown doesn't wait for a connection that is between requests.
-    line = connection.read_line(max_line_size) catch reason {
-      if reason is not :closed | :idle or not deserves_reply(connection.buffered()) { fail reason }
-
-      // It's never run, since `load 12` may be the start of `load 12000`.
-      connection.send("{replies.error("unfinished_line")}\n")
+    line = read_whole_line(edit connection) else {
+      connection.send(error_line("unfinished_line"))
       return
     }
 
     parsed = protocol.parse(line) catch problem {
-      connection.send("{replies.error(problem.name)}\n")
+      connection.send(error_line(problem.name))
 
       // The caller may be speaking another protocol, so its later lines mustn't run as commands.
       if problem is :unknown_request { return }
@@ -39,11 +36,22 @@ pub fn handle_connection(edit connection: listener.Connection) {
   }
 }
 
+// Returns none if the caller closes or falls silent partway through a request. What it sent is
+// never run, since `load 12` may be the start of `load 12000`.
+fn read_whole_line(edit connection: listener.Connection) -> List<u8>? {
+  connection.read_line(max_line_size) catch reason {
+    if reason is :closed | :idle and may_be_request(connection.buffered()) { return none }
+    fail reason
+  }
+}
+
 // The listener discards HTTP and TLS, but only once enough has arrived for it to be sure.
-fn deserves_reply(unfinished: [u8]) -> Bool {
+fn may_be_request(unfinished: [u8]) -> Bool {
   is_http_or_tls = unfinished.contains(" HTTP/") or unfinished.starts_with(tls_handshake)
   not protocol.is_blank(unfinished) and not is_http_or_tls
 }
+
+fn error_line(reason: Str) -> Text { "{replies.error(reason)}\n" }
 
 fn respond(request: protocol.Request) -> Text {
   match request {
@@ -62,8 +70,8 @@ fn respond(request: protocol.Request) -> Text {
 // The listener calls this whenever a connection ends, unless handle_connection returned normally.
 pub fn send_goodbye(socket: net.Conn, reason: listener.EndReason) {
   match reason {
-    :full => _ = Net.write(socket, "{replies.error("server_full")}\n")
-    :too_long => _ = Net.write(socket, "{replies.error("line_too_long")}\n")
+    :full => _ = Net.write(socket, error_line("server_full"))
+    :too_long => _ = Net.write(socket, error_line("line_too_long"))
     :draining | :idle | :stopped(_) | :closed | :aborted => {}
   }
 }

@@ -39,15 +39,13 @@ pub spec fn time_adds_up(hoist: Hoist, logbook: Logbook) -> Bool {
   finished = logbook.cycles.entries
   current = logbook.current else return finished.size == 0
   first = finished.first() else current
-  current.ended_at == hoist.now
+  current.counted_until == hoist.now
     and hoist.now - first.began_at() == finished.sum(cycle => cycle.duration()) + current.duration()
 }
 
 // Since the server started, every tick has been counted under one heading.
 pub spec fn times_cover_the_run(hoist: Hoist, logbook: Logbook) -> Bool {
-  times = logbook.times
-  waiting = times.waiting_for_ore + times.waiting_for_room
-  hoist.now == times.working + waiting + times.idle + times.tripped
+  hoist.now == logbook.times.total()
 }
 
 // Every wait belongs to a cycle.
@@ -58,12 +56,14 @@ pub spec fn waits_add_up(logbook: Logbook) -> Bool {
 
 pub spec fn waits_for_ore(logbook: Logbook) -> Int {
   finished = logbook.cycles.entries
-  finished.sum(cycle => cycle.waiting_for_ore) + (logbook.current?.waiting_for_ore else 0)
+  finished.sum(cycle => cycle.times.waiting_for_ore)
+    + (logbook.current?.times.waiting_for_ore else 0)
 }
 
 pub spec fn waits_for_room(logbook: Logbook) -> Int {
   finished = logbook.cycles.entries
-  finished.sum(cycle => cycle.waiting_for_room) + (logbook.current?.waiting_for_room else 0)
+  finished.sum(cycle => cycle.times.waiting_for_room)
+    + (logbook.current?.times.waiting_for_room else 0)
 }
 
 // The buckets take turns, and each cycle begins as the one before it ends.
@@ -75,5 +75,5 @@ pub spec fn cycles_follow_on(logbook: Logbook) -> Bool {
 }
 
 spec fn follows(earlier: Cycle, later: Cycle) -> Bool {
-  later.bucket != earlier.bucket and later.began_at() == earlier.ended_at
+  later.bucket != earlier.bucket and later.began_at() == earlier.counted_until
 }

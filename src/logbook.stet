@@ -6,36 +6,8 @@ import ./history { History }
 import ./hoist { Activity, Hoist }
 import ./ore { Bucket }
 
-// One load's journey. Its time runs from when the bucket is ready to leave the station until its
-// partner is, so cycles follow each other with no gap.
-pub data Cycle {
-  bucket: Bucket,
-  weighed: Int,
-  ended_at: Int,
-  delivered: Int = 0,
-  working_time: Int = 0,
-  winding_time: Int = 0,  // the part of the working time in which the brake was off
-  delay: Int = 0,         // time spent waiting, idle or tripped
-  waiting_for_ore: Int = 0,
-  waiting_for_room: Int = 0,
-  top_speed: Int = 0,
-}
-
-pub spec fn Cycle.duration(self) -> Int { @working_time + @delay }
-
-pub spec fn Cycle.began_at(self) -> Int { @ended_at - @duration() }
-
-spec fn Cycle.has_possible_times(self) -> Bool {
-  0 <= @winding_time <= @working_time
-    and @waiting_for_ore >= 0
-    and @waiting_for_room >= 0
-    and @waiting_for_ore + @waiting_for_room <= @delay
-}
-
-// How things stood when the brake tripped.
-pub data Trip { cause: Cause, at: Int, depth_a: Int, depth_b: Int, speed: Int }
-
-// The ticks since the server started, by what the hoist was doing before each.
+// Ticks, by what the hoist was doing before each. There's one for the whole run, and one for each
+// cycle.
 pub data Times {
   working: Int = 0,
   waiting_for_ore: Int = 0,
@@ -44,6 +16,39 @@ pub data Times {
   tripped: Int = 0,
 }
 
+pub fn Times.delay(self) -> Int { @waiting_for_ore + @waiting_for_room + @idle + @tripped }
+
+pub spec fn Times.total(self) -> Int {
+  @working + @waiting_for_ore + @waiting_for_room + @idle + @tripped
+}
+
+// One load's journey. Its time runs from when the bucket is ready to leave the station until its
+// partner is, so cycles follow each other with no gap.
+pub data Cycle {
+  bucket: Bucket,
+  weighed: Int,
+  counted_until: Int,  // when it ended, or the present time while it's under way
+  delivered: Int = 0,
+  times: Times = Times {},
+  winding_time: Int = 0,  // the part of the working time in which the brake was off
+  top_speed: Int = 0,
+}
+
+pub spec fn Cycle.duration(self) -> Int { @times.total() }
+
+pub spec fn Cycle.began_at(self) -> Int { @counted_until - @duration() }
+
+spec fn Cycle.has_possible_times(self) -> Bool {
+  0 <= @winding_time <= @times.working
+    and @times.waiting_for_ore >= 0
+    and @times.waiting_for_room >= 0
+    and @times.idle >= 0
+    and @times.tripped >= 0
+}
+
+// How things stood when the brake tripped.
+pub data Trip { cause: Cause, at: Int, depth_a: Int, depth_b: Int, speed: Int }
+
 pub type Logbook {
   pub readonly cycles: History<Cycle> = History(),
   pub readonly trips: History<Trip> = History(),
@@ -51,7 +56,7 @@ pub type Logbook {
   total_working_time: Int = 0,
   pub readonly current: Cycle? = none,  // There's none until the first bucket has been loaded.
 }
-  claim @total_working_time == @cycles.entries.sum(cycle => cycle.working_time)
+  claim @total_working_time == @cycles.entries.sum(cycle => cycle.times.working)
   claim every cycle in @cycles.entries { cycle.has_possible_times() }
   claim if @current is some(cycle) { cycle.has_possible_times() }
 
@@ -64,7 +69,7 @@ pub fn Logbook.visit_tables(edit self, edit visitor: Visitor) {
 
 pub fn Logbook.mean_cycle_time(self) -> Int? {
   claim match result {
-    some(mean) => mean == @cycles.entries.sum(cycle => cycle.working_time) / @cycles.entries.size
+    some(mean) => mean == @cycles.entries.sum(cycle => cycle.times.working) / @cycles.entries.size
     none => @cycles.entries.size == 0
   }
 
@@ -94,27 +99,24 @@ pub fn Logbook.record_tick(edit self, before: Hoist, after: Hoist) {
   if edit @current is some(cycle) { cycle.add_tick(before, after) }
   if before.stage is :loading and after.stage is not :loading {
     if @current is some(finished) {
-      @total_working_time += finished.working_time
+      @total_working_time += finished.times.working
       @cycles.add(finished)
     }
 
-    @current = Cycle { bucket: before.next_to_load, weighed: before.weighed, ended_at: after.now }
+    @current = Cycle {
+      bucket: before.next_to_load,
+      weighed: before.weighed,
+      counted_until: after.now,
+    }
   }
 }
 
 fn Cycle.add_tick(edit self, before: Hoist, after: Hoist) {
-  activity = before.activity()
-  match activity {
-    :idle | :waiting_for_room | :waiting_for_ore | :tripped => @delay += 1
-    :weighing | :proving | :winding | :loading | :stopping => @working_time += 1
-  }
-
-  if activity is :waiting_for_ore { @waiting_for_ore += 1 }
-  if activity is :waiting_for_room { @waiting_for_room += 1 }
+  @times.add_tick(before.activity())
   if before.drum.brake is :released { @winding_time += 1 }
   @delivered += after.ore.delivered - before.ore.delivered
   @top_speed = max(@top_speed, after.drum.speed.abs())
-  @ended_at = after.now
+  @counted_until = after.now
 }
 
 fn Times.add_tick(edit self, activity: Activity) {

@@ -202,7 +202,7 @@ fn production(state: State) -> Production {
     delivered_kg: ore.delivered,
     spilled_kg: ore.spilled,
     cycles: state.logbook.cycles.total,
-    last_cycle_s: state.logbook.cycles.latest().map(cycle => seconds(cycle.working_time)),
+    last_cycle_s: state.logbook.cycles.latest().map(cycle => seconds(cycle.times.working)),
     mean_cycle_s: state.logbook.mean_cycle_time().map(seconds),
     trips: state.logbook.trips.total,
   }
@@ -265,12 +265,12 @@ fn cycle_page(history: History<Cycle>, after: Size) -> CyclePage {
   cycles = history.page(after).map(((number, cycle)) => CycleReport {
     number,
     bucket: cycle.bucket.name,
-    ended_s: seconds(cycle.ended_at),
-    cycle_s: seconds(cycle.working_time),
+    ended_s: seconds(cycle.counted_until),
+    cycle_s: seconds(cycle.times.working),
     wind_s: seconds(cycle.winding_time),
-    delay_s: seconds(cycle.delay),
-    waiting_for_ore_s: seconds(cycle.waiting_for_ore),
-    waiting_for_room_s: seconds(cycle.waiting_for_room),
+    delay_s: seconds(cycle.times.delay()),
+    waiting_for_ore_s: seconds(cycle.times.waiting_for_ore),
+    waiting_for_room_s: seconds(cycle.times.waiting_for_room),
     top_speed_mps: meters_per_second(cycle.top_speed),
     weighed_kg: cycle.weighed,
     delivered_kg: cycle.delivered,
@@ -309,12 +309,12 @@ fn limit(depth: Int) -> Limit {
 // Times are in tenths of a second, which are ticks.
 spec fn reports_cycle(report: CycleReport, cycle: Cycle) -> Bool {
   report.bucket == cycle.bucket.name
-    and report.ended_s.units == cycle.ended_at
-    and report.cycle_s.units == cycle.working_time
+    and report.ended_s.units == cycle.counted_until
+    and report.cycle_s.units == cycle.times.working
     and report.wind_s.units == cycle.winding_time
-    and report.delay_s.units == cycle.delay
-    and report.waiting_for_ore_s.units == cycle.waiting_for_ore
-    and report.waiting_for_room_s.units == cycle.waiting_for_room
+    and report.cycle_s.units + report.delay_s.units == cycle.duration()
+    and report.waiting_for_ore_s.units == cycle.times.waiting_for_ore
+    and report.waiting_for_room_s.units == cycle.times.waiting_for_room
     and reports_speed(report.top_speed_mps, cycle.top_speed)
     and report.weighed_kg == cycle.weighed
     and report.delivered_kg == cycle.delivered

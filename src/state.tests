@@ -13,18 +13,18 @@ test "the buckets take turns, and their cycles account for all the time and all 
   cycles = state.cycles()
   for i in 1..cycles.size {
     expect cycles[i].bucket == cycles[i - 1].bucket.partner()
-    expect cycles[i].ended_at - cycles[i - 1].ended_at == cycles[i].working_time
+    expect cycles[i].counted_until - cycles[i - 1].counted_until == cycles[i].times.working
   }
 
   // The motor is cool for the first ten, and has slowed the hoist by the last.
   for cycle in cycles[..10] {
-    expect 115 * second < cycle.winding_time < cycle.working_time < 140 * second
+    expect 115 * second < cycle.winding_time < cycle.times.working < 140 * second
   }
 
-  expect 150 * second < cycles[19].working_time < 160 * second
+  expect 150 * second < cycles[19].times.working < 160 * second
   expect cycles.sum(cycle => cycle.delivered) == state.hoist.ore.delivered
   expect cycles.sum(cycle => cycle.weighed) + state.hoist.weighed == state.hoist.ore.loaded
-  expect state.logbook.mean_cycle_time() == cycles.sum(cycle => cycle.working_time) / 20
+  expect state.logbook.mean_cycle_time() == cycles.sum(cycle => cycle.times.working) / 20
 }
 
 test "a stop is logged once however often it's asked for, and counts as a delay" {
@@ -39,7 +39,7 @@ test "a stop is logged once however often it's asked for, and counts as a delay"
   state.obey(:start)
   state.advance(150 * second)
   expect state.logbook.trips.page(0).map(((_, trip)) => (trip.cause, trip.at)) == [(:operator, 600)]
-  expect state.cycles().map(cycle => cycle.delay) == [300 * second]
+  expect state.cycles().map(cycle => cycle.times.delay()) == [300 * second]
 }
 
 test "the clock is still running after four years at the highest rate" {

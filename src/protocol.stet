@@ -47,9 +47,10 @@ pub fn is_blank(line: [u8]) -> Bool { line.trim().is_empty() }
 
 // Returns none for a blank line.
 pub fn parse(line: [u8]) -> Request? {
+  if is_blank(line) { return none }
+
   words = line.words().list()
-  name = decode(try words.first())
-  verb = Verb.from_name(name) else fail BadRequest.unknown_request
+  verb = Verb.from_name(decode(words[0])) else fail BadRequest.unknown_request
 
   // The arguments are counted before they're decoded. A known word with too few or too many is a
   // slip, whatever their bytes, and `unknown_request` would close the connection.

@@ -277,6 +277,16 @@ pub fn Hoist.tick(edit self) {
   claim @ore.delivered + @ore.aboard.get(next_to_tip)
     == old @ore.delivered + (old @ore).aboard.get(next_to_tip)
 
+  // The buckets swap names just as a loading ends, with the whole load poured.
+  claim if old @stage is :loading and @stage is not :loading {
+    @next_to_load == next_to_tip
+      and @stage is :weighing
+      and @ore.loaded - old @ore.loaded == old @weighed - (old self).poured()
+  } else {
+    @next_to_load == old @next_to_load
+      and @ore.loaded - old @ore.loaded == @poured() - (old self).poured()
+  }
+
   // A stop for `off_landing` keeps the loads, and leaves the wind to be finished. It takes a
   // counter that's over 4 cm out.
   claim if @drum.brake == :tripped(:off_landing) and old @drum.brake is not :tripped(_) {

@@ -93,7 +93,12 @@ pub fn Logbook.record_trip(edit self, before: Hoist, after: Hoist) {
 pub fn Logbook.record_tick(edit self, before: Hoist, after: Hoist) {
   proved require @current is not none
     or before.activity() is not :waiting_for_room | :waiting_for_ore
+  proved require if @current is some(cycle) {
+    cycle.counted_until + 1 == after.now and cycle.bucket != before.next_to_load
+  }
+
   claim if accounts.waits_add_up(old self) { accounts.waits_add_up(self) }
+  claim if accounts.cycles_follow_on(old self) { accounts.cycles_follow_on(self) }
 
   @times.add_tick(before.activity())
   if edit @current is some(cycle) { cycle.add_tick(before, after) }

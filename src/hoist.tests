@@ -14,10 +14,32 @@ fn Hoist.run_until(edit self, is_done: fn(Hoist) -> Bool) {
   }
 }
 
+fn Hoist.restart(edit self) {
+  @obey(:reset)
+  @obey(:start)
+}
+
+// A refusal is a fair answer to a command at a random time.
+fn Hoist.try_to_obey(edit self, command: Command) {
+  @obey(command) catch _ {}
+}
+
+fn Hoist.try_to_restart(edit self) {
+  @try_to_obey(:reset)
+  @try_to_obey(:start)
+}
+
+// A new hoist that has been given these settings, and then started.
+fn started(seed: Int, settings: [Command] = []) -> Hoist {
+  var hoist = Hoist(seed)
+  for setting in settings { hoist.obey(setting) }
+  hoist.obey(:start)
+  hoist
+}
+
 // A hoist whose bucket A has risen to this depth with the first load.
 fn lifted_to(depth: Int) -> Hoist {
-  var hoist = Hoist(1)
-  hoist.obey(:start)
+  var hoist = started(1)
   hoist.run_until(now => now.depth(:a) <= depth)
   hoist
 }
@@ -25,6 +47,20 @@ fn lifted_to(depth: Int) -> Hoist {
 fn Hoist.is_within_limits(self) -> Bool {
   @activity() is not :tripped and @drum.speed.abs() <= min(@depth_limit(), @motor.speed_limit())
 }
+
+fn Hoist.repair_and_deliver(edit self) {
+  @obey(:emergency_stop)
+  for fault in Fault.all { @obey(:set_fault(fault, false)) }
+  @run_until(now => now.drum.speed == 0 and now.motor.temperature <= 130 * degree)
+  for setting in [Command.set_feed(none), :set_draw(none), :set_load(12_000)] { @obey(setting) }
+  @restart()
+  delivered = @ore.delivered
+  @run_for(20 * minute)
+  expect @drum.trip_cause() is none
+  expect @ore.delivered > delivered + 11_000
+}
+
+// ## Ordinary work
 
 test "the hoist waits until it's started, and then works through its cycle" {
   var hoist = Hoist(1)
@@ -42,9 +78,7 @@ test "the hoist waits until it's started, and then works through its cycle" {
 }
 
 test "through a whole shift, the hoist keeps to its limits and slows as the motor warms" {
-  var hoist = Hoist(7), late_top_speed = 0
-  hoist.obey(:set_load(each(12_000, 14_000)))
-  hoist.obey(:start)
+  var hoist = started(7, [:set_load(each(12_000, 14_000))]), late_top_speed = 0
   while hoist.now < 480 * minute {
     hoist.tick()
     expect hoist.is_within_limits()
@@ -97,8 +131,7 @@ test "an emergency stop holds until it's reset, and a reset doesn't restart the 
 }
 
 test "a stop pauses loading, and a start pours the rest" {
-  var hoist = Hoist(1)
-  hoist.obey(:start)
+  var hoist = started(1)
   hoist.run_until(now => now.ore.loaded == 5000)
   hoist.obey(:stop)
   hoist.run_for(minute)
@@ -113,8 +146,7 @@ type Pause = Int where 0 <= it <= 2 * minute
 type Order = start | stop | set_load(LoadSetting)
 
 test "no ordinary orders make a healthy hoist speed or trip" (seed: Int, orders: [(Order, Pause)]) {
-  var hoist = Hoist(seed)
-  hoist.obey(:start)
+  var hoist = started(seed)
   for (order, pause) in orders {
     hoist.obey(match order {
       :start => :start
@@ -137,7 +169,7 @@ test "after an emergency stop at any depth, a healthy hoist finishes its wind wi
   var hoist = lifted_to(each(1200, 1198, 1150, 600, 130, 100, 50, 20, 10, 5, 3, 2, 1) * meter)
   hoist.obey(:emergency_stop)
   hoist.run_until(now => now.drum.speed == 0)
-  for command in [Command.reset, :start] { hoist.obey(command) }
+  hoist.restart()
 
   load = hoist.ore.aboard.a
   hoist.run_until(now => not now.is_within_limits() or now.next_to_load is :a)
@@ -152,14 +184,13 @@ test "a hoist that has had no fault is never off its landing, however it's stopp
   load: LoadSetting,
   halts: Halts,
 ) {
-  var hoist = Hoist(seed)
-  for command in [Command.set_load(load), :start] { hoist.obey(command) }
+  var hoist = started(seed, [:set_load(load)])
   for (pause, is_emergency) in halts {
     hoist.run_for(pause)
     hoist.obey(if is_emergency { :emergency_stop } else { :stop })
     hoist.run_until(now => now.drum.speed == 0)
     expect hoist.drum.trip_cause() != :off_landing
-    for command in [Command.reset, :start] { hoist.obey(command) }
+    hoist.restart()
   }
 
   hoist.run_for(5 * minute)
@@ -168,8 +199,7 @@ test "a hoist that has had no fault is never off its landing, however it's stopp
 
 test "a warm hoist keeps to its limits when it's stopped and started every few seconds" {
   (running, resting) = each((3, 1), (5, 3), (30, 5))
-  var hoist = Hoist(1)
-  for command in [Command.set_load(14_000), :start] { hoist.obey(command) }
+  var hoist = started(1, [:set_load(14_000)])
   hoist.run_until(now => now.motor.temperature > 105 * degree)
   for ticks in 0..20 * minute {
     hoist.obey(if ticks / second % (running + resting) < running { :start } else { :stop })
@@ -201,8 +231,7 @@ const hold_ups: List<(Command, Activity, Command)> = [
 test "a waiting hoist that's stopped stays so when ore or room comes" {
   (cause, wait, cure) = each(hold_ups)
   (stop, stopped) = each((Command.stop, Activity.idle), (Command.emergency_stop, Activity.tripped))
-  var hoist = Hoist(1)
-  for command in [cause, :start] { hoist.obey(command) }
+  var hoist = started(1, [cause])
   hoist.run_until(now => now.activity() == wait)
   hoist.obey(stop)
   expect hoist.activity() == stopped
@@ -210,14 +239,13 @@ test "a waiting hoist that's stopped stays so when ore or room comes" {
   hoist.obey(cure)
   hoist.run_for(minute)
   expect (hoist.activity(), hoist.flask) == (stopped, 0)
-  for command in [Command.reset, :start] { hoist.obey(command) }
+  hoist.restart()
   expect hoist.activity() == :weighing
 }
 
 test "a wait changes neither the loads that a seed chooses nor what's spilled" {
   (cause, wait, cure) = each(hold_ups)
-  var free = Hoist(each(1, 2))
-  free.obey(:start)
+  var free = started(each(1, 2))
   var held = copy free
   held.obey(cause)
   held.run_until(now => now.activity() == wait)
@@ -231,8 +259,7 @@ test "a wait changes neither the loads that a seed chooses nor what's spilled" {
 
 test "a hoist that's held up in every cycle keeps to its limits, and to the slower rate" {
   (feed, draw) = each((100, 150), (150, 100), (100, 100))
-  var hoist = Hoist(3), delivered_early = 0
-  for command in [Command.set_feed(feed), :set_draw(draw), :start] { hoist.obey(command) }
+  var hoist = started(3, [:set_feed(feed), :set_draw(draw)]), delivered_early = 0
   while hoist.now < 360 * minute {
     hoist.tick()
     expect hoist.is_within_limits()
@@ -266,8 +293,7 @@ test "each failure trips for its own cause, and the load arrives once it's repai
   hoist.run_for(minute)
   expect hoist.drum.trip_cause() == cause
 
-  hoist.obey(:reset)
-  hoist.obey(:start)
+  hoist.restart()
   hoist.run_until(now => now.ore.delivered > 11_500)
   expect hoist.ore.spilled < 150
 }
@@ -309,8 +335,7 @@ test "a reset puts the counter right and forgets the last marker, but repairs no
 }
 
 test "a weak motor has 8 s to prove itself" {
-  var hoist = Hoist(1)
-  for command in [Command.set_fault(:weak_motor, true), :start] { hoist.obey(command) }
+  var hoist = started(1, [:set_fault(:weak_motor, true)])
   hoist.run_until(now => now.activity() is :proving)
   hoist.run_for(8 * second - 1)
   expect hoist.activity() == :proving
@@ -322,7 +347,8 @@ test "a repaired motor gets its full time to prove itself, even if it's restarte
   var hoist = lifted_to(1200 * meter)
   hoist.obey(:set_fault(:weak_motor, true))
   hoist.run_until(now => now.activity() is :tripped)
-  for command in [Command.set_fault(:weak_motor, false), :reset, :start] { hoist.obey(command) }
+  hoist.obey(:set_fault(:weak_motor, false))
+  hoist.restart()
   hoist.run_for(minute)
   expect hoist.activity() == :winding
 }
@@ -342,8 +368,7 @@ test "without its fan, the motor slows the hoist, trips, and has to cool before 
 }
 
 test "a sticky gate overfills the bucket, and the excess is spilled" {
-  var hoist = Hoist(1)
-  for command in [Command.set_fault(:sticky_gate, true), :start] { hoist.obey(command) }
+  var hoist = started(1, [:set_fault(:sticky_gate, true)])
   hoist.run_until(now => now.next_to_load is :b)
   expect hoist.weighed > 14_500
   expect (hoist.ore.aboard.a, hoist.ore.spilled) == (14_000, hoist.weighed - 14_000)
@@ -357,7 +382,7 @@ test "a counter that's wrong after the last marker trips the hoist, whether it's
   expect hoist.drum.trip_cause() == :off_landing
   expect (hoist.ore, hoist.flask) == (ore, flask)
 
-  for command in [Command.reset, :start] { hoist.obey(command) }
+  hoist.restart()
   hoist.run_until(now => now.next_to_load is :a)
   expect hoist.ore.delivered == ore.aboard.a
   expect hoist.ore.spilled < 150
@@ -369,14 +394,8 @@ test "whatever callers do, the hoist can be repaired and put back to work" (
 ) {
   var hoist = Hoist(seed)
   for (command, pause, restarts) in steps {
-    // A refusal is a fair answer to a command at a random time.
-    if restarts {
-      for restart in [Command.reset, :start] {
-        hoist.obey(restart) catch _ {}
-      }
-    }
-
-    hoist.obey(command) catch _ {}
+    if restarts { hoist.try_to_restart() }
+    hoist.try_to_obey(command)
     hoist.run_for(pause)
   }
 
@@ -389,22 +408,8 @@ test "restarting again and again with a fault doesn't wedge a bucket at the top"
   hoist.obey(:set_fault(:slipping_counter, each(false, true)))
   for _ in 0..100 {
     hoist.run_for(10 * second)
-    for restart in [Command.reset, :start] {
-      hoist.obey(restart) catch _ {}
-    }
+    hoist.try_to_restart()
   }
 
   hoist.repair_and_deliver()
-}
-
-fn Hoist.repair_and_deliver(edit self) {
-  @obey(:emergency_stop)
-  for fault in Fault.all { @obey(:set_fault(fault, false)) }
-  @run_until(now => now.drum.speed == 0 and now.motor.temperature <= 130 * degree)
-  for command in [Command.set_feed(none), :set_draw(none)] { @obey(command) }
-  for command in [Command.reset, :set_load(12_000), :start] { @obey(command) }
-  delivered = @ore.delivered
-  @run_for(20 * minute)
-  expect @drum.trip_cause() is none
-  expect @ore.delivered > delivered + 11_000
 }

@@ -247,7 +247,12 @@ type Storekeeper {
   draw_asked: Int = 0,
 
   // The bucket whose load has set off for the bin, until it has been tipped.
-  rising: Bucket? = none,
+  on_its_way: Bucket?,
+}
+
+// It takes over from the reports as they stand.
+fn Storekeeper.new(simulation: State, on_its_way: Bucket? = none) -> Storekeeper {
+  Storekeeper { stocks: stock_report(simulation.hoist), times: time_report(simulation), on_its_way }
 }
 
 fn Storekeeper.watch_tick(edit self, edit simulation: State) {
@@ -261,10 +266,10 @@ fn Storekeeper.watch_tick(edit self, edit simulation: State) {
   after = production(simulation)
   now = status(simulation.hoist)
   if shown.state == "weighing" {
-    @rising = if shown.a.depth_m > shown.b.depth_m { :a } else { :b }
+    @on_its_way = if shown.a.depth_m > shown.b.depth_m { :a } else { :b }
   }
 
-  if @kg_on_its_way(now) == 0 { @rising = none }
+  if @kg_on_its_way(now) == 0 { @on_its_way = none }
 
   weighed = if shown.state == "weighing" { now.weighed_kg } else { 0 }
   @stocks.time_s += 0.1
@@ -282,7 +287,7 @@ fn Storekeeper.state_at_station(self, shown: Status) -> Text {
 }
 
 fn Storekeeper.kg_on_its_way(self, shown: Status) -> Int {
-  bucket = @rising else return 0
+  bucket = @on_its_way else return 0
   if bucket is :a { shown.a.aboard_kg } else { shown.b.aboard_kg }
 }
 
@@ -334,12 +339,7 @@ type Shifts = List<Shift> where it.size <= 5
 test "the stocks, the times and the waits are those that a caller works out" (shifts: Shifts) {
   // In another 9 s, the hoist will be short of both ore and room.
   var simulation = state_after(["draw 0", "start", "advance 1000", "feed 0", "advance 2490"])
-  var keeper = Storekeeper {
-    stocks: stock_report(simulation.hoist),
-    times: time_report(simulation),
-    rising: simulation.hoist.next_to_load.partner(),
-  }
-
+  var keeper = Storekeeper(simulation, on_its_way: simulation.hoist.next_to_load.partner())
   for shift in shifts {
     for command in [shift.command, :set_draw(shift.draw), :set_feed(shift.feed)] {
       keeper.send_and_watch(edit simulation, command, shift.pause)
@@ -350,6 +350,10 @@ test "the stocks, the times and the waits are those that a caller works out" (sh
   }
 }
 
+fn waiting_on_small_bin() -> State {
+  state_after(["bin_size 100000", "draw 0", "start", "advance 1200"])
+}
+
 // Generated sizes seldom come near what's in the bin, so these are chosen relative to it.
 type Margin = Int where -1000 <= it <= 30_000
 type Resizings = List<(Margin, TonsPerHour, Pause)> where it.size <= 8
@@ -357,12 +361,8 @@ type Resizings = List<(Margin, TonsPerHour, Pause)> where it.size <= 8
 test "sizes that are close to what's in the bin give the stocks that a caller works out" (
   resizings: Resizings,
 ) {
-  var simulation = state_after(["bin_size 100000", "draw 0", "start", "advance 1200"])
-  var keeper = Storekeeper {
-    stocks: stock_report(simulation.hoist),
-    times: time_report(simulation),
-  }
-
+  var simulation = waiting_on_small_bin()
+  var keeper = Storekeeper(simulation)
   for (margin, draw, pause) in resizings {
     keeper.send_and_watch(edit simulation, :set_bin_size(keeper.stocks.bin_kg + margin), pause)
     keeper.send_and_watch(edit simulation, :set_draw(draw / 2), 20 * second)
@@ -370,12 +370,8 @@ test "sizes that are close to what's in the bin give the stocks that a caller wo
 }
 
 test "a bin that's shrunk as far as it can be at every tick of a cycle still takes the load" {
-  var simulation = state_after(["bin_size 100000", "draw 0", "start", "advance 1200"])
-  var keeper = Storekeeper {
-    stocks: stock_report(simulation.hoist),
-    times: time_report(simulation),
-  }
-
+  var simulation = waiting_on_small_bin()
+  var keeper = Storekeeper(simulation)
   keeper.send_and_watch(edit simulation, :set_draw(each(0, 100)), 0)
   keeper.send_and_watch(edit simulation, :set_bin_size(107_957), 1)
   for _ in 0..150 * second {

@@ -6,49 +6,82 @@ import net
 import settings
 import unix
 
+const caller_count = 100
+
+// In a round, every caller advances the hoist by an hour, with the mine and the mill at these
+// rates.
+table Round         | feed: Str   | draw: Str {
+  free              | "unlimited" | "unlimited"
+  short_of_ore      | "200"       | "unlimited"
+  short_of_room     | "unlimited" | "200"
+  fill_largest_bin  | "unlimited" | "200"
+  empty_largest_bin | "unlimited" | "unlimited"
+  set_smallest_bin  | "unlimited" | "unlimited"
+}
+
+const mine_trouble: List<Round> = [:free, :free, :free, :short_of_ore, :free, :free, :free]
+const mill_trouble: List<Round> = [:short_of_room, :free, :free]
+const resizing: List<Round> = [:fill_largest_bin, :empty_largest_bin, :set_smallest_bin]
+const both_troubles: List<Round> = mine_trouble + mill_trouble
+
+// These 50 rounds are 5,000 hours, which is more cycles than the logbook keeps.
+const trial: List<Round> = both_troubles + mine_trouble + resizing + both_troubles.repeat(3)
+
 fn main() {
-  program = Env.get("PROGRAM") else panic("PROGRAM isn't set")
   port = settings.port("PORT") else panic("PORT isn't set")
+  server = start_server(port)
+  var callers = List<net.Conn>()
+  for _ in 0..caller_count { callers.push(net.connect("127.0.0.1", port)) }
+
+  _ = ask(callers[0], "start")
+  for round in trial { run_round(round, callers) }
+  check_after_trial(callers[0])
+
+  check_slips(net.connect("127.0.0.1", port))
+  if ask(callers[0], "status").at("trip").text() != "operator" { panic("the estop was lost") }
+  stop_server(server)
+}
+
+fn start_server(port: net.Port) -> exec.Child {
+  program = Env.get("PROGRAM") else panic("PROGRAM isn't set")
   command = exec.any_program(program, ["--listen", "127.0.0.1:{port}", "--rate", "0"])
   :started(server) = exec.start(command, exec.Start { output: :pipe, error: :inherit })
     else panic("the server didn't start")
   if Exec.stream(server, :output)?.next() is none { panic("the server didn't start") }
+  server
+}
 
-  var callers = List<net.Conn>()
-  for _ in 0..100 { callers.push(net.connect("127.0.0.1", port)) }
-  _ = ask(callers[0], "start")
-
-  // Together they run the hoist for 5,000 hours, which is more cycles than the logbook keeps.
-  for round in 0..50 {
-    // The mine holds it up for some of that time, and the mill for some.
-    _ = ask(callers[0], if round % 10 == 3 { "feed 200" } else { "feed unlimited" })
-    _ = ask(callers[0], if round % 10 == 7 { "draw 200" } else { "draw unlimited" })
-
-    // The largest bin fills in round 17, and can shrink again only once it's been emptied.
-    if round == 17 { _ = ask(callers[0], "bin_size 2000000") }
-    if round == 18 { check_full_bin(callers[0]) }
-    if round == 19 { _ = ask(callers[0], "bin_size 20000") }
-    for caller in callers { caller.add("advance 3600\n".bytes) }
-    for caller in callers { _ = read_reply(caller) }
-    check_production(ask(callers[0], "production"))
-    check_stocks(ask(callers[0], "stocks"), ask(callers[0], "production"))
-  }
-
-  if ask(callers[0], "status").at("time_s").float() != 5000.0 * 3600.0 { panic("time was lost") }
-  if ask(callers[0], "stocks").at("bin_size_kg").int() != 20_000 { panic("the size was lost") }
-  check_times(ask(callers[0], "times"))
-  page = ask(callers[0], "cycles")
-  oldest = page.at("cycles").item(0).at("number").int()
-  if oldest != page.at("total").int() - 99_999 { panic("the wrong cycles were kept") }
-
-  check_slips(net.connect("127.0.0.1", port))
-  if ask(callers[0], "status").at("trip").text() != "operator" { panic("the estop was lost") }
-
+fn stop_server(server: exec.Child) {
   // On Windows, :term is a kill.
   stopped = exec.stop(server, :term, 10s)
   if stopped is not :exited(0) and Process.system() is not :windows {
     panic("the server didn't stop cleanly")
   }
+}
+
+fn run_round(round: Round, callers: [net.Conn]) {
+  _ = ask(callers[0], "feed {round.feed}")
+  _ = ask(callers[0], "draw {round.draw}")
+  match round {
+    :free | :short_of_ore | :short_of_room => {}
+    :fill_largest_bin => _ = ask(callers[0], "bin_size 2000000")
+    :empty_largest_bin => check_full_bin(callers[0])
+    :set_smallest_bin => _ = ask(callers[0], "bin_size 20000")
+  }
+
+  for caller in callers { caller.add("advance 3600\n".bytes) }
+  for caller in callers { _ = read_reply(caller) }
+  check_production(ask(callers[0], "production"))
+  check_stocks(ask(callers[0], "stocks"), ask(callers[0], "production"))
+}
+
+fn check_after_trial(caller: net.Conn) {
+  if ask(caller, "status").at("time_s").float() != 5000.0 * 3600.0 { panic("time was lost") }
+  if ask(caller, "stocks").at("bin_size_kg").int() != 20_000 { panic("the size was lost") }
+  check_times(ask(caller, "times"))
+  page = ask(caller, "cycles")
+  oldest = page.at("cycles").item(0).at("number").int()
+  if oldest != page.at("total").int() - 99_999 { panic("the wrong cycles were kept") }
 }
 
 fn check_production(report: json.Tree) {

@@ -39,7 +39,7 @@ All callers share one hoist, and anyone who can reach the port can command it. N
 
 ## Requests
 
-A request is a line of text, and its reply is a line of JSON. A blank line gets no reply.
+A request is a line of text, and its reply is a line of JSON. A blank line gets no reply. NOTES.md has the finer rules.
 
 | Query | What it reports |
 |-|-|
@@ -58,7 +58,7 @@ A request is a line of text, and its reply is a line of JSON. A blank line gets 
 | `estop` | Trips an emergency stop |
 | `reset` | Clears an emergency stop, and leaves the hoist idle |
 | `load KG` | Sets the weight of the loads that haven't been weighed yet, from 1 to 14000. It starts at 12000 |
-| `feed RATE` | Sets how fast the mine fills the pocket, in whole tons an hour from 0 to 1000, or `unlimited`, as it starts |
+| `feed RATE` | Sets how fast the mine fills the 200-ton pocket, in whole tons an hour from 0 to 1000, or `unlimited`, as it starts |
 | `draw RATE` | Does the same for how fast the mill empties the bin |
 | `bin_size KG` | Sets how much the bin holds, from 20000 to 2000000. It starts at 300000 |
 | `fault NAME on`, `fault NAME off` | Causes a failure, or repairs it. The names are under "Emergency stops" |
@@ -110,7 +110,7 @@ The server closes the connection after any of these four:
 | `motor_overheated` | The motor reached 155 °C | `fault failed_fan on` |
 | `operator` | A caller asked | `estop` |
 
-One more fault, `sticky_gate`, overfills the buckets so that ore is spilled. NOTES.md has the finer rules.
+One more fault, `sticky_gate`, overfills the buckets so that ore is spilled.
 
 ## What's proved
 
@@ -120,7 +120,7 @@ The compiler proves these for any seed, commands and faults.
 - **An emergency stop** is never refused by the hoist, and brings it to rest. It keeps its cause until a `reset` at a standstill, which only an overheated motor can prevent. An overheated motor keeps the hoist tripped.
 - **No ore goes missing.** Every kilogram is counted from the pocket to the mill, and `production` and `stocks` give those counts. Neither the pocket nor the bin is overfilled or overdrawn, and all that's tipped is delivered.
 - **Ore is poured and tipped** only with the brake set and both buckets within reach of their landings. Only a sticky gate weighs out more than a bucket holds.
-- **The waits and `bin_too_full`** come exactly when this page says, and the bin has the last size that was accepted. Time alone never restarts an idle or tripped hoist.
+- **The hoist waits,** and refuses a size that's too small for the bin's ore, exactly when this page says. The bin has the last size that was accepted. Time alone never restarts an idle or tripped hoist.
 - **The records add up.** Each emergency stop is logged once, with its cause. The cycles account for all the ore, and all the time since the first began, and the parts of `times` add up to the whole. `cycles` and `trips` list what was logged, in order and unchanged.
 - **A command** that the hoist refuses changes nothing, and none but `advance` moves a bucket or any ore.
 
